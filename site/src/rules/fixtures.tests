@@ -1,6 +1,9 @@
 // Helpers that several files' tests share.
 import ./counts { Counts, Event }
+import ./opponent { Opponent }
 import ./pitch { Zone }
+import ./plan { Plan }
+import ./style
 
 pub fn zone(name: Str) -> Zone { pitch.named(name) else panic("no zone has that name") }
 
@@ -17,4 +20,35 @@ pub fn counts_of(rows: [(Str, Event, u32)]) -> Counts {
   }
 
   seen
+}
+
+// A plan with a point for each time that a zone is named, as in `press: "B2 B2 C3"`.
+pub fn plan_of(press: Str = "", screen: Str = "", stand_off: Str = "") -> Plan {
+  var painted = Plan(plan.max_budget)
+  painted.paint_named(:press, press)
+  painted.paint_named(:screen, screen)
+  painted.paint_named(:stand_off, stand_off)
+  painted
+}
+
+pub fn plan_from(dabs: [(Zone, plan.Tactic)]) -> Plan {
+  var painted = Plan(plan.max_budget)
+  for (place, tactic) in dabs { _ = painted.paint(place, tactic) }
+  painted
+}
+
+// A team that starts in A3, and has the same few options wherever it is. From each zone it loses
+// the ball one time in five, and otherwise passes to D3 or D1 alike. In D3 half of those
+// passes are shots instead.
+pub fn simple_team(reading: opponent.Reading) -> Opponent {
+  passes = pitch.zones.map(to => if pitch.name(to) is "D3" | "D1" { 0.4 } else { 0.0 })
+  var habits = List.filled(pitch.zone_count, style.Habit { passes, shot: 0.0, loss: 0.2 })
+  habits[zone("D3")] = style.Habit {
+    passes: passes.map(share => share / 2.0),
+    shot: 0.4,
+    loss: 0.2,
+  }
+
+  starts = pitch.zones.map(start => if start == zone("A3") { 1.0 } else { 0.0 })
+  Opponent { habits, starts, reading }
 }

@@ -24,7 +24,7 @@ pub type Plan { pub readonly budget: Budget, pub readonly efforts: List<Effort?>
 
 pub Plan is Json
 
-pub fn cost(effort: Effort?) -> Int { effort?.points else 0 }
+fn cost(effort: Effort?) -> Int { effort?.points else 0 }
 
 pub fn Plan.new(budget: Budget) -> Plan {
   claim result.budget == budget and result.spent() == 0
@@ -34,6 +34,7 @@ pub fn Plan.new(budget: Budget) -> Plan {
 
 pub fn Plan.spent(self) -> Int { @efforts.sum(cost) }
 pub fn Plan.left(self) -> Int { @budget - @spent() }
+pub fn Plan.points_in(self, zone: Zone) -> Int { cost(@efforts[zone]) }
 
 // The points that a zone has of one tactic, which is 0 if it's painted with another.
 pub fn Plan.points(self, zone: Zone, tactic: Tactic) -> Int {
@@ -84,4 +85,11 @@ pub fn Plan.set_budget(edit self, budget: Budget) -> Bool {
   if @spent() > budget { return false }
   @budget = budget
   true
+}
+
+// Paints a point for each name in the list, such as "B2 B2 C3", as far as the budget goes.
+pub fn Plan.paint_named(edit self, tactic: Tactic, names: Str) {
+  for name in names.words() {
+    _ = @paint(pitch.named(name) else panic("no zone has that name"), tactic)
+  }
 }
