@@ -18,9 +18,9 @@ pub table Team | title: Str           | summary: Str {
 
 fn style_of(team: Team) -> Style {
   match team {
-    :wingers => Style { lane_appeal: [2.2, 1.2, 0.7, 0.7, 0.9], crossing: 14.0, directness: 1.6 }
-    :passers => Style { lane_appeal: [0.6, 1.2, 1.3, 1.2, 0.6], reach: 7.0, looseness: 0.7 }
-    :hoofers => Style { reach: 14.0, directness: 2.1, looseness: 1.6 }
+    :wingers => Style { lane_appeal: [2.8, 1.4, 0.8, 0.6, 0.8], crossing: 14.0, directness: 1.7 }
+    :passers => Style { lane_appeal: [0.6, 1.2, 1.3, 1.2, 0.6], reach: 17.0, looseness: 0.7 }
+    :hoofers => Style { reach: 28.0, directness: 2.0, looseness: 1.6 }
   }
 }
 

@@ -22,6 +22,7 @@ const column_letters = "ABCDEFGH"
 
 pub fn column(zone: Zone) -> Int { zone % columns }
 pub fn lane(zone: Zone) -> Int { zone / columns }
+pub fn is_in_their_half(zone: Zone) -> Bool { column(zone) < columns / 2 }
 
 // Returns none for a place that's off the pitch.
 pub fn zone_at(in_column: Int, in_lane: Int) -> Zone? {

@@ -3,13 +3,13 @@
 import ./pitch { Zone }
 
 pub data Style {
-  // A pass that's this many meters longer is e times rarer.
-  reach: F64 = 10.0,
+  // Passes of more than this many meters quickly become rare.
+  reach: F64 = 21.0,
   // Each column that a pass gains multiplies its appeal by this.
   directness: F64 = 1.45,
   lane_appeal: [F64; pitch.lanes] = [1.1, 1.0, 0.9, 1.0, 1.1],
   // These two multiply how often the team crosses, and how often it gives the ball away.
-  crossing: F64 = 3.0,
+  crossing: F64 = 4.0,
   looseness: F64 = 1.0,
 }
 
@@ -37,7 +37,8 @@ fn Style.pass_appeal(self, from: Zone, to: Zone) -> F64 {
   meters = max(pitch.center(from).distance(pitch.center(to)), shortest_pass)
   progress = @directness.powi(pitch.column(to) - pitch.column(from))
   room = room_by_column[pitch.column(to)] * @lane_appeal[pitch.lane(to)]
-  (-meters / @reach).exp() * progress * room * if is_cross(from, to) { @crossing } else { 1.0 }
+  (-(meters / @reach).powi(2)).exp() * progress * room
+    * if is_cross(from, to) { @crossing } else { 1.0 }
 }
 
 fn is_cross(from: Zone, to: Zone) -> Bool {

@@ -1,0 +1,65 @@
+import ./fixtures { plan_from, plan_of, simple_team, zone }
+import ./made_up
+import ./opponent { Opponent }
+import ./plan { Tactic }
+import ./style
+
+fn unopposed(team: Opponent, start: Str) -> Route {
+  most_dangerous(team, Chain(team, plan_of()), zone(start))
+}
+
+test "the route goes straight to the only zone that shoots" {
+  route = unopposed(simple_team(:rigid), "A3")
+  expect route.stops.map(pitch.name) == ["A3", "D3"]
+  expect route.chance.is_near(0.4 * 0.4 * style.shot_quality(zone("D3")), 1e-12)
+}
+
+test "a route may be just a shot" {
+  expect unopposed(simple_team(:rigid), "D3").stops == [zone("D3")]
+}
+
+test "a team that never shoots has no route" {
+  var team = simple_team(:rigid)
+  team.habits[zone("D3")] = team.habits[zone("A3")]
+  expect unopposed(team, "A1") == Route { stops: [0], chance: 0.0 }
+}
+
+test "a freak pass is no part of a route, but a regular one is" {
+  var team = simple_team(:rigid)
+  team.habits[zone("H3")] = team.habits[zone("D3")]
+  team.habits[zone("A3")].passes[zone("H3")] = 0.019
+  expect unopposed(team, "A3").stops.map(pitch.name) == ["A3", "D3"]
+  team.habits[zone("A3")].passes[zone("H3")] = 0.02
+  expect unopposed(team, "A3").stops.map(pitch.name) == ["A3", "H3"]
+}
+
+// The best chance from each zone, by improving every guess until none can change.
+fn best_chances(team: Opponent, chain: Chain) -> List<F64> {
+  var best = pitch.zones.map(from => chain.goal_chance(from))
+  for _ in 0..pitch.zone_count {
+    for from in pitch.zones {
+      for to in pitch.zones.filter(to => team.habits[from].passes[to] >= 0.02) {
+        best[from] = max(best[from], F64(chain.steps[from].passes[to]) / 1e6 * best[to])
+      }
+    }
+  }
+
+  best
+}
+
+test "no route is likelier to score than the one that's found" (
+  scouted: made_up.Team,
+  dabs: [(Zone, Tactic)],
+  start: Zone,
+) {
+  team = Opponent(made_up.scout(scouted, 1), :sharp)
+  chain = Chain(team, plan_from(dabs))
+  Route { stops, chance } = most_dangerous(team, chain, start)
+  var along_stops = chain.goal_chance(stops[stops.size - 1])
+  for i in 1..stops.size {
+    along_stops *= F64(chain.steps[stops[i - 1]].passes[stops[i]]) / 1e6
+  }
+
+  expect stops[0] == start and (along_stops / chance).is_near(1.0, 1e-9)
+  expect (best_chances(team, chain)[start] / chance).is_near(1.0, 1e-9)
+}
