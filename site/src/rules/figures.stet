@@ -1,0 +1,19 @@
+// How numbers are written on the page.
+
+// A chance, or a count for each possession, as so many in 100.
+pub fn per_hundred(amount: F64, places: Int = 1) -> Text { (amount * 100.0).to_fixed(places) }
+
+pub fn percent(share: F64, places: Int = 1) -> Text { "{per_hundred(share, places: places)}%" }
+
+// A change that rounds to nothing has no sign.
+pub fn signed_per_hundred(change: F64, places: Int = 1) -> Text {
+  size = per_hundred(change.abs(), places: places)
+  if size == per_hundred(0.0, places: places) { return size }
+  "{if change < 0.0 { "−" } else { "+" }}{size}"
+}
+
+pub fn signed_percent(change: F64) -> Text { "{signed_per_hundred(change, places: 0)}%" }
+
+expect percent(0.01249) == "1.2%" and per_hundred(0.01249, places: 2) == "1.25"
+expect signed_percent(-0.236) == "−24%" and signed_percent(0.02) == "+2%"
+expect signed_percent(-0.004) == "0%" and signed_per_hundred(-0.0004) == "0.0"

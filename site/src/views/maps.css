@@ -1,0 +1,30 @@
+.map-tabs { gap: 1.3rem; margin-inline: 1.1rem 1.3rem }
+.map-tabs :global([role=tab]) { gap: 0.55rem; padding-block: 0.4rem }
+.map-panel { padding: 0 }
+
+.thumbnail {
+  width: 2.6rem;
+  height: auto;
+  border-radius: 3px;
+  outline: 1px solid rgb(255 255 255 / 0.25);
+}
+
+.legend {
+  display: flex;
+  flex-wrap: wrap;
+  gap: 0.3rem 1.1rem;
+  margin: 0.6rem 1.3rem 0 1.1rem;
+  color: var(--muted-foreground);
+  font-size: 0.8rem;
+}
+
+.legend p { flex-basis: 100%; margin: 0; color: var(--foreground) }
+.key { display: inline-flex; align-items: center; gap: 0.4rem }
+.ramp { width: 6rem; height: 0.6rem; border-radius: 2px; outline: 1px solid var(--border) }
+
+.hatch {
+  width: 0.9rem;
+  height: 0.9rem;
+  border: 1px solid rgb(255 255 255 / 0.3);
+  background: repeating-linear-gradient(135deg, rgb(255 255 255 / 0.5) 0 1px, transparent 1px 4px);
+}

@@ -1,0 +1,78 @@
+.stage {
+  display: grid;
+  grid-template: ". columns ." auto "lanes pitch goal" auto / 1.1rem minmax(0, 1fr) 1.3rem;
+  user-select: none;
+}
+
+.ruler {
+  display: grid;
+  grid-auto-columns: 1fr;
+  place-items: center;
+  color: var(--muted-foreground);
+  font-size: 0.72rem;
+  font-weight: 600;
+}
+
+.columns-ruler { grid-area: columns; grid-auto-flow: column; padding-bottom: 2px }
+.lanes-ruler { grid-area: lanes; justify-items: start }
+
+.our-goal {
+  grid-area: goal;
+  align-self: center;
+  padding: 0.6rem 0;
+  white-space: nowrap;
+  border: 1.5px solid rgb(255 255 255 / 0.5);
+  border-left: 0;
+  border-radius: 0 5px 5px 0;
+  color: var(--muted-foreground);
+  font-size: 0.62rem;
+  line-height: 1.15rem;
+  letter-spacing: 0.06em;
+  text-transform: uppercase;
+  writing-mode: vertical-rl;
+}
+
+.pitch {
+  grid-area: pitch;
+  position: relative;
+  aspect-ratio: 105 / 68;
+  container-type: inline-size;
+  overflow: hidden;
+  border-radius: 4px;
+  background: var(--grass);
+  outline: 1.5px solid rgb(255 255 255 / 0.5);
+}
+
+.pitch > * { position: absolute; inset: 0; width: 100%; height: 100% }
+.glow { filter: blur(2.2cqw) }
+
+#zones {
+  display: grid;
+  grid-template: repeat(5, minmax(0, 1fr)) / repeat(8, minmax(0, 1fr));
+  touch-action: none;
+}
+
+.zone {
+  position: relative;
+  min-height: 0;
+  border-radius: 0;
+  background: none;
+  box-shadow: inset 0 0 0 0.5px rgb(255 255 255 / 0.08);
+  color: white;
+  cursor: crosshair;
+}
+
+.zone.uncertain {
+  background: repeating-linear-gradient(135deg, rgb(255 255 255 / 0.15) 0 1px, transparent 1px 8px);
+}
+
+.figure {
+  position: absolute;
+  inset: 14% 0 auto;
+  font-size: max(1.65cqw, 10px);
+  font-weight: 600;
+  font-variant-numeric: tabular-nums;
+  line-height: 1;
+  text-align: center;
+  text-shadow: 0 1px 3px rgb(0 0 0 / 0.75);
+}
