@@ -19,3 +19,7 @@
 
 main { display: grid; grid-template-columns: minmax(0, 1fr) 21.5rem; gap: 1.5rem }
 .board { display: grid; gap: 0.6rem; align-content: start }
+
+[data-tactic=press] { --tactic: var(--press) }
+[data-tactic=screen] { --tactic: var(--screen) }
+[data-tactic=stand_off] { --tactic: var(--stand-off) }

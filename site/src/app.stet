@@ -1,4 +1,5 @@
 import ./views/maps { Maps }
+import ./views/toolbar { Toolbar }
 
 view Page() {
   <div class="app dark">
@@ -6,7 +7,7 @@ view Page() {
       <h1>"Pressing Zone Painter"</h1>
     </header>
     <main>
-      <section class="board" aria-label="Tactics board"><Maps/></section>
+      <section class="board" aria-label="Tactics board"><Toolbar/><Maps/></section>
     </main>
   </div>
 }

@@ -34,6 +34,7 @@ pub fn Plan.new(budget: Budget) -> Plan {
 
 pub fn Plan.spent(self) -> Int { @efforts.sum(cost) }
 pub fn Plan.left(self) -> Int { @budget - @spent() }
+pub fn Plan.spent_on(self, tactic: Tactic) -> Int { pitch.zones.sum(zone => @points(zone, tactic)) }
 pub fn Plan.points_in(self, zone: Zone) -> Int { cost(@efforts[zone]) }
 
 // The points that a zone has of one tactic, which is 0 if it's painted with another.

@@ -13,7 +13,7 @@
   display: flex;
   flex-wrap: wrap;
   gap: 0.3rem 1.1rem;
-  margin: 0.6rem 1.3rem 0 1.1rem;
+  margin: 0 1.3rem 0 1.1rem;
   color: var(--muted-foreground);
   font-size: 0.8rem;
 }
@@ -28,3 +28,5 @@
   border: 1px solid rgb(255 255 255 / 0.3);
   background: repeating-linear-gradient(135deg, rgb(255 255 255 / 0.5) 0 1px, transparent 1px 4px);
 }
+
+.gap { width: 0.9rem; height: 0.9rem; border: 1.5px dashed var(--threat); border-radius: 3px }

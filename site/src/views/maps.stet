@@ -7,6 +7,7 @@ import ./field
 import ./stage { Stage }
 
 pub view Maps() {
+  <Stage/>
   <tabs.Tabs
     id="maps"
     class="map-tabs"
@@ -23,7 +24,6 @@ pub view Maps() {
     }
   </tabs.Tabs>
   <tabs.Panel id="maps" class="map-panel">
-    <Stage/>
     <Legend map={board.map}/>
   </tabs.Panel>
 }
@@ -42,5 +42,6 @@ view Legend(map: HeatMap) {
       {map.high}
     </span>
     <span class="key"><i class="hatch"></i>"Uncertain: under {counts.enough_actions} actions"</span>
+    <span class="key"><i class="gap"></i>"Exposed behind a press"</span>
   </div>
 }

@@ -43,36 +43,5 @@
   outline: 1.5px solid rgb(255 255 255 / 0.5);
 }
 
-.pitch > * { position: absolute; inset: 0; width: 100%; height: 100% }
+.pitch > svg { position: absolute; inset: 0; width: 100%; height: 100% }
 .glow { filter: blur(2.2cqw) }
-
-#zones {
-  display: grid;
-  grid-template: repeat(5, minmax(0, 1fr)) / repeat(8, minmax(0, 1fr));
-  touch-action: none;
-}
-
-.zone {
-  position: relative;
-  min-height: 0;
-  border-radius: 0;
-  background: none;
-  box-shadow: inset 0 0 0 0.5px rgb(255 255 255 / 0.08);
-  color: white;
-  cursor: crosshair;
-}
-
-.zone.uncertain {
-  background: repeating-linear-gradient(135deg, rgb(255 255 255 / 0.15) 0 1px, transparent 1px 8px);
-}
-
-.figure {
-  position: absolute;
-  inset: 14% 0 auto;
-  font-size: max(1.65cqw, 10px);
-  font-weight: 600;
-  font-variant-numeric: tabular-nums;
-  line-height: 1;
-  text-align: center;
-  text-shadow: 0 1px 3px rgb(0 0 0 / 0.75);
-}

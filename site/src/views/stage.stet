@@ -1,8 +1,10 @@
 // The pitch: layers of drawing, under a grid with a button for each zone.
-import ../rules/pitch { Zone }
+import ../rules/pitch
 import ../state/board
-import ../state/scouting
+import ../state/plans
 import ./field
+import ./paint
+import ./zones { Zones }
 
 pub view Stage() {
   <div class="stage">
@@ -16,21 +18,11 @@ pub view Stage() {
       <svg class="glow" viewBox={field.view_box} aria-hidden="true">
         <field.Heat cells={board.cells}/>
       </svg>
-      <svg viewBox={field.view_box} aria-hidden="true"><field.Markings/></svg>
-      <div id="zones" role="group" aria-label="Pitch">
-        for zone in pitch.zones { <ZoneButton zone={zone}/> }
-      </div>
+      <svg viewBox={field.view_box} aria-hidden="true">
+        <field.Markings/><paint.Bristles/><paint.Paint plan={plans.open}/>
+      </svg>
+      <Zones/>
     </div>
     <div class="our-goal"><span>"Our goal"</span></div>
   </div>
-}
-
-view ZoneButton(zone: Zone) {
-  live is_uncertain = scouting.counts.is_uncertain(zone)
-
-  <button id="zone-{pitch.name(zone)}" class="plain zone" class.uncertain={@is_uncertain}>
-    <span class="figure">
-      {board.cells[zone].figure} if @is_uncertain { "?" }
-    </span>
-  </button>
 }

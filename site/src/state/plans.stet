@@ -1,0 +1,68 @@
+// The playbook, which is saved in the browser, and its history for Undo.
+import storage
+import extra/undo
+import ../rules/plan { Budget, Plan }
+import ../rules/playbook { Playbook }
+
+var history = undo.History<Playbook>.new(max_steps: 200)
+
+// The gesture that made the latest step. More changes of the same one join that step.
+var last_gesture: Int? = none
+var gestures_begun = 0
+
+// Undo would erase what another tab has done, so its changes end this tab's history.
+live saved = storage.slot("playbook", Playbook.starter(), on.outside_change: forget_history())
+
+pub live book = @saved.value
+pub live open = @book.open().plan
+pub live can_undo = @history.can_undo()
+pub live can_redo = @history.can_redo()
+
+// A gesture is a run of changes, such as a stroke, that Undo takes back together.
+pub fn begin_gesture() -> Int {
+  @gestures_begun += 1
+  @gestures_begun
+}
+
+pub fn set_plan(changed: Plan, gesture: Int? = none) {
+  var next = copy @book
+  next.set_plan(changed)
+  commit(next, gesture: gesture)
+}
+
+pub fn clear() { set_plan(Plan(@open.budget)) }
+
+// Returns false if more than that is already painted.
+pub fn set_budget(budget: Budget) -> Bool {
+  var changed = copy @open
+  is_allowed = changed.set_budget(budget)
+  set_plan(changed)
+  is_allowed
+}
+
+fn commit(next: Playbook, gesture: Int? = none) {
+  if next == @book { return }
+  if gesture is none or gesture != @last_gesture { @history.record(@book) }
+  @last_gesture = gesture
+  @saved.set(next)
+}
+
+pub fn step_back() {
+  var earlier = copy @book
+  if @history.undo(edit earlier) { jump_to(earlier) }
+}
+
+pub fn step_forward() {
+  var later = copy @book
+  if @history.redo(edit later) { jump_to(later) }
+}
+
+fn jump_to(version: Playbook) {
+  @last_gesture = none
+  @saved.set(version)
+}
+
+fn forget_history() {
+  @last_gesture = none
+  @history.clear()
+}

@@ -1,0 +1,48 @@
+import test_tabs { open_tab }
+import ../driver { open_cleared, paint, painted, text_of }
+
+with test_tabs
+
+test "a budget that's below the paint, or out of range, is refused" {
+  tab = open_tab("/")
+  for (typed, reason) in [
+    ("12", "The budget can't go below the 13 points painted. Erase some first."),
+    ("121", "A budget is a whole number from 0 to 120."),
+    ("-1", "A budget is a whole number from 0 to 120."),
+  ] {
+    tab.type("Budget", typed)
+    tab.press("enter")
+    expect text_of(tab, "#hint") == reason and tab.value("Budget") == "24"
+  }
+
+  tab.type("Budget", "13")
+  tab.press("enter")
+  expect text_of(tab, "#effort-left") == "0 left of"
+}
+
+test "a budget that isn't a whole number changes nothing" {
+  tab = open_tab("/")
+  tab.type("Budget", each("20.5", ""))
+  tab.click("Screen")
+  expect text_of(tab, "#effort-left") == "11 left of" and tab.value("Budget") == "24"
+}
+
+test "Clear can be undone, and a refused click is no step" {
+  tab = open_tab("/")
+  paint(tab, "Erase", "A1")
+  expect tab.is_disabled("Undo")
+  tab.click("Clear")
+  expect painted(tab, "screen") == "" and tab.is_disabled("Clear")
+  tab.click("Undo")
+  expect painted(tab, "screen") == "E2 E3 E3 E4" and tab.is_disabled("Undo")
+}
+
+test "paint outlasts a reload, and Undo never erases another tab's" {
+  first = open_cleared()
+  paint(first, "Press", "A1")
+  second = open_tab("/")
+  paint(second, "Press", "A2")
+  expect painted(first, "press") == "A1 A2" and first.is_disabled("Undo")
+  first.reload()
+  expect painted(first, "press") == "A1 A2"
+}
