@@ -8,6 +8,7 @@
   --press: #c4f542;
   --screen: #4fdcff;
   --stand-off: #cdb0ff;
+  --better: #6fd4f2;
   --threat: #ff9b6b;
   --font-size: 15px;
 }
@@ -23,3 +24,15 @@ main { display: grid; grid-template-columns: minmax(0, 1fr) 21.5rem; gap: 1.5rem
 [data-tactic=press] { --tactic: var(--press) }
 [data-tactic=screen] { --tactic: var(--screen) }
 [data-tactic=stand_off] { --tactic: var(--stand-off) }
+.readings { display: grid; gap: 1rem; align-content: start }
+
+h3 {
+  margin: 0 0 0.4rem;
+  color: var(--muted-foreground);
+  font-size: 0.72rem;
+  letter-spacing: 0.07em;
+  text-transform: uppercase;
+}
+
+.better { color: var(--better) }
+.worse { color: var(--threat) }

@@ -1,5 +1,7 @@
+import ./views/findings { Findings }
 import ./views/maps { Maps }
 import ./views/toolbar { Toolbar }
+import ./views/verdict { Verdict }
 
 view Page() {
   <div class="app dark">
@@ -8,6 +10,7 @@ view Page() {
     </header>
     <main>
       <section class="board" aria-label="Tactics board"><Toolbar/><Maps/></section>
+      <aside class="readings" aria-label="What the plan does"><Verdict/><Findings/></aside>
     </main>
   </div>
 }

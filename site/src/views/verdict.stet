@@ -1,0 +1,42 @@
+// The plan's bottom line, beside the same figures with nothing painted.
+import ../rules/figures
+import ../state/board
+
+pub view Verdict() {
+  live before = board.analysis.unpainted.outcome
+  live after = board.analysis.planned.outcome
+  live change = board.analysis.goal_change()
+  live size = figures.percent(@change.abs(), places: 0)
+
+  <section class="verdict">
+    <h2 id="headline" aria-live="polite">
+      if @size == "0%" {
+        <strong>"0%"</strong>" of the danger prevented"
+      } else if @change < 0.0 {
+        <strong class="better">{@size}</strong>" of the danger prevented"
+      } else {
+        <strong class="worse">{@size}</strong>" more danger than unpainted"
+      }
+    </h2>
+    <h3>"In 100 possessions: unpainted → this plan"</h3>
+    <dl id="outcome">
+      <Measure label="Goals conceded" before={@before.goal} after={@after.goal} places={2}/>
+      <Measure label="Shots faced" before={@before.shot} after={@after.shot}/>
+      <Measure
+        label="Won in their half"
+        before={@before.won_in_their_half}
+        after={@after.won_in_their_half}
+      />
+    </dl>
+  </section>
+}
+
+view Measure(label: Str, before: F64, after: F64, places: Int = 1) {
+  <div>
+    <dt>{label}</dt>
+    <dd>
+      <span class="muted">"{figures.per_hundred(before, places: places)} → "</span>
+      <strong>{figures.per_hundred(after, places: places)}</strong>
+    </dd>
+  </div>
+}
