@@ -36,3 +36,15 @@ h3 {
 
 .better { color: var(--better) }
 .worse { color: var(--threat) }
+
+.panel {
+  padding: 0.8rem 1rem;
+  border: 1px solid var(--border);
+  border-radius: var(--radius);
+  background: var(--card);
+}
+
+.measures { display: grid; gap: 0.1rem; margin: 0 }
+.measures div { display: flex; align-items: baseline; justify-content: space-between }
+.measures dt { color: inherit; font-size: inherit; font-weight: 400 }
+.measures dd { margin: 0; font-variant-numeric: tabular-nums }

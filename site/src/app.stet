@@ -1,7 +1,9 @@
 import ./views/findings { Findings }
 import ./views/maps { Maps }
+import ./views/route_summary { RouteSummary }
 import ./views/toolbar { Toolbar }
 import ./views/verdict { Verdict }
+import ./views/zone_card { ZoneCard }
 
 view Page() {
   <div class="app dark">
@@ -10,7 +12,9 @@ view Page() {
     </header>
     <main>
       <section class="board" aria-label="Tactics board"><Toolbar/><Maps/></section>
-      <aside class="readings" aria-label="What the plan does"><Verdict/><Findings/></aside>
+      <aside class="readings" aria-label="What the plan does">
+        <Verdict/><Findings/><RouteSummary/><ZoneCard/>
+      </aside>
     </main>
   </div>
 }

@@ -14,6 +14,15 @@ pub fn signed_per_hundred(change: F64, places: Int = 1) -> Text {
 
 pub fn signed_percent(change: F64) -> Text { "{signed_per_hundred(change, places: 0)}%" }
 
+// A small chance as odds, to two figures.
+pub fn one_in(chance: F64) -> Text {
+  times = (1.0 / chance).round().to_int(high: 1_000_000_000) else return "under 1 in a billion"
+  unit = 10.pow(max("{times}".size - 2, 0))
+  "1 in {((times + unit / 2) / unit * unit).with_commas()}"
+}
+
+expect one_in(0.25) == "1 in 4" and one_in(1.0 / 18_560.0) == "1 in 19,000"
+expect one_in(1e-30) == "under 1 in a billion"
 expect percent(0.01249) == "1.2%" and per_hundred(0.01249, places: 2) == "1.25"
 expect signed_percent(-0.236) == "−24%" and signed_percent(0.02) == "+2%"
 expect signed_percent(-0.004) == "0%" and signed_per_hundred(-0.0004) == "0.0"

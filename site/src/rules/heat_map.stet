@@ -7,7 +7,7 @@ pub table HeatMap | title: Str   | caption: Str | low: Str | high: Str {
   danger          | "Danger"     | "The chance that we concede, once they have the ball in a zone." | "0.8%" | "12%"
   prevented       | "Prevented"  | "How each zone's danger has changed from having nothing painted." | "−40%" | "+40%"
   wins            | "Ball wins"  | "Where we win the ball, in every 100 of their possessions." | "0" | "8"
-  space           | "Open space" | "The touches that they gain or lose in each zone, in every 100 possessions." | "−4" | "+4"
+  space           | "Open space" | "The touches that they gain or lose in each zone, in every 100 possessions." | "−8" | "+8"
 }
 
 // A shade is from -1, which is as good for us as the map shows, to 1, which is as bad. The scales
@@ -37,7 +37,7 @@ fn HeatMap.cell(self, found: Analysis, zone: Zone) -> Cell {
     }
     :space => {
       extra = found.extra_touches(zone)
-      shaded(figures.signed_per_hundred(extra), extra / 0.04)
+      shaded(figures.signed_per_hundred(extra), extra / 0.08)
     }
   }
 }

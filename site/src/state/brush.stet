@@ -1,11 +1,12 @@
 // The tool in hand, and the stroke that it's making.
 import ../rules/pitch { Zone }
 import ../rules/plan { Tactic }
+import ./board
 import ./plans
 
-pub type Tool = paint(Tactic) | erase
+pub type Tool = paint(Tactic) | erase | inspect
 
-// A stroke acts once on each zone that it meets, however often it comes back.
+// A stroke paints or erases once in each zone that it meets, however often it comes back.
 data Stroke { tool: Tool, pointer: Int, gesture: Int, at: Zone? = none, met: Set<Zone> = Set() }
 
 pub var tool = Tool.paint(:press)
@@ -31,7 +32,10 @@ pub fn continue_stroke(zone: Zone?, pointer: Int) {
   if zone is some(reached) {
     // A quick pointer can jump over zones between one event and the next.
     for met in pitch.between(going.at else reached, reached) + [reached] {
-      if not going.met.has(met) { apply(going.tool, met, gesture: going.gesture) }
+      if going.tool == :inspect or not going.met.has(met) {
+        apply(going.tool, met, gesture: going.gesture)
+      }
+
       going.met.add(met)
     }
   }
@@ -61,6 +65,7 @@ pub fn dab(zone: Zone, using: Tool) {
 fn apply(using: Tool, zone: Zone, gesture: Int? = none) {
   var changed = copy plans.open
   match using {
+    :inspect => return board.place_ball(zone)
     :erase => changed.erase(zone)
     :paint(tactic) => match changed.paint(zone, tactic) {
       :painted => {}

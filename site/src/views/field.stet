@@ -39,7 +39,7 @@ pub view Heat(cells: [Cell]) {
 // The colors for evenly spaced shades from -1 to 1. What's good for us is cool, what's bad is hot,
 // and the middle is bare grass.
 const ramp: List<(F64, F64, F64)> = [
-  (78, 196, 232), (44, 152, 204), (26, 114, 164), (19, 86, 112),
+  (58, 140, 255), (36, 108, 220), (26, 86, 170), (20, 72, 112),
   (17, 62, 48),
   (78, 66, 48), (150, 62, 48), (216, 84, 46), (252, 160, 56),
 ]
@@ -55,5 +55,5 @@ fn mix(from: F64, to: F64, fraction: F64) -> Int {
   (from + (to - from) * fraction).round().to_int_clamped(0, 255)
 }
 
-expect color_of(-1.0) == (78, 196, 232) and color_of(1.0) == (252, 160, 56)
+expect color_of(-1.0) == (58, 140, 255) and color_of(1.0) == (252, 160, 56)
 expect color_of(0.125) == (48, 64, 48)

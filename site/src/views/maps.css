@@ -30,3 +30,5 @@
 }
 
 .gap { width: 0.9rem; height: 0.9rem; border: 1.5px dashed var(--threat); border-radius: 3px }
+.line { width: 1.3rem; border-top: 3px solid white }
+.line.former { border-top: 2px dotted rgb(255 255 255 / 0.6) }

@@ -43,5 +43,7 @@ view Legend(map: HeatMap) {
     </span>
     <span class="key"><i class="hatch"></i>"Uncertain: under {counts.enough_actions} actions"</span>
     <span class="key"><i class="gap"></i>"Exposed behind a press"</span>
+    <span class="key"><i class="line"></i>"Most dangerous route"</span>
+    <span class="key"><i class="line former"></i>"The same, unpainted"</span>
   </div>
 }

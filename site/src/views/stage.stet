@@ -2,6 +2,7 @@
 import ../rules/pitch
 import ../state/board
 import ../state/plans
+import ./arrows { Arrows }
 import ./field
 import ./paint
 import ./zones { Zones }
@@ -21,6 +22,7 @@ pub view Stage() {
       <svg viewBox={field.view_box} aria-hidden="true">
         <field.Markings/><paint.Bristles/><paint.Paint plan={plans.open}/>
       </svg>
+      <svg viewBox={field.view_box} aria-hidden="true"><Arrows/></svg>
       <Zones/>
     </div>
     <div class="our-goal"><span>"Our goal"</span></div>

@@ -10,6 +10,7 @@ table hint(tool: Tool) -> Str {
   :paint(:screen)    => "Drag on the pitch to screen. That cuts out passes into a zone and across it, so they look for a way around."
   :paint(:stand_off) => "Drag on the pitch to stand off. That wins the ball less often, but slows their advance and spoils their shots."
   :erase             => "Drag on the pitch to take back a point from each zone. The right button erases with any brush."
+  :inspect           => "Point at a zone to see where they pass from it. Click to start the most dangerous route there."
 }
 
 pub view Toolbar() {
@@ -21,6 +22,7 @@ pub view Toolbar() {
         </ToolButton>
       }
       <ToolButton tool={:erase}><Icon name={icons.eraser}/>"Erase"</ToolButton>
+      <ToolButton tool={:inspect}><Icon name={icons.locate_fixed}/>"Inspect"</ToolButton>
     </div>
     <BudgetMeter/>
     <div class="history">

@@ -8,7 +8,7 @@ pub view Verdict() {
   live change = board.analysis.goal_change()
   live size = figures.percent(@change.abs(), places: 0)
 
-  <section class="verdict">
+  <section class="panel">
     <h2 id="headline" aria-live="polite">
       if @size == "0%" {
         <strong>"0%"</strong>" of the danger prevented"
@@ -19,7 +19,7 @@ pub view Verdict() {
       }
     </h2>
     <h3>"In 100 possessions: unpainted → this plan"</h3>
-    <dl id="outcome">
+    <dl id="outcome" class="measures">
       <Measure label="Goals conceded" before={@before.goal} after={@after.goal} places={2}/>
       <Measure label="Shots faced" before={@before.shot} after={@after.shot}/>
       <Measure

@@ -22,13 +22,17 @@
 
 .figure {
   position: absolute;
-  inset: 14% 0 auto;
-  font-size: max(1.65cqw, 10px);
+  top: 11%;
+  left: 50%;
+  translate: -50%;
+  padding: 0.18em 0.35em;
+  border-radius: 0.5em;
+  background: rgb(6 18 16 / 0.5);
+  font-size: max(1.5cqw, 10px);
   font-weight: 600;
   font-variant-numeric: tabular-nums;
   line-height: 1;
-  text-align: center;
-  text-shadow: 0 1px 3px rgb(0 0 0 / 0.75);
+  white-space: nowrap;
 }
 
 .zone:hover { box-shadow: inset 0 0 0 2px rgb(255 255 255 / 0.6) }

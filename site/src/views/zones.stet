@@ -18,7 +18,8 @@ pub view Zones() {
     id="zones"
     role="group"
     aria-label="Pitch"
-    on.pointermove={brush.continue_stroke(zone_under(event), event.id)}
+    on.pointermove={follow(zone_under(event), event.id)}
+    on.pointerleave={if not event.touch { board.point_at(none) }}
     on.pointerup={brush.end_stroke(event.id)}
     on.pointercancel={brush.end_stroke(event.id)}
     on.contextmenu={event.prevent_default()}
@@ -32,6 +33,16 @@ fn zone_under(event: PointerEvent) -> Zone? {
     x: event.x / event.width * pitch.length,
     y: event.y / event.height * pitch.width,
   })
+}
+
+fn follow(zone: Zone?, pointer: Int) {
+  board.point_at(zone)
+  brush.continue_stroke(zone, pointer)
+}
+
+fn take_focus(zone: Zone) {
+  @tab_stop = zone
+  board.point_at(zone)
 }
 
 view ZoneButton(zone: Zone) {
@@ -49,7 +60,8 @@ view ZoneButton(zone: Zone) {
     on.pointerdown={press(zone, event)}
     on.pointermove={}
     on.click={if event.click_count == 0 { brush.dab(zone, brush.tool) }}
-    on.focus={@tab_stop = zone}
+    on.focus={take_focus(zone)}
+    on.blur={board.point_at(none)}
     on.keydown={press_key(zone, event)}
   >
     if @is_exposed { <span class="exposed"></span> }
@@ -76,6 +88,7 @@ fn spoken(zone: Zone, is_uncertain: Bool, is_exposed: Bool) -> Text {
 }
 
 fn press(zone: Zone, event: PointerEvent) {
+  board.point_at(zone)
   if event.button == main_button { brush.begin_stroke(zone, brush.tool, event.id) }
   if event.button == right_button { brush.begin_stroke(zone, :erase, event.id) }
 }
