@@ -15,10 +15,7 @@
 
 .app { max-width: 92rem; margin-inline: auto; padding: 0 1.5rem 3rem }
 
-.masthead { display: flex; flex-wrap: wrap; align-items: center; gap: 0.5rem 1.5rem; padding-block: 0.8rem }
-.masthead h1 { margin: 0; font-size: 1.3rem; letter-spacing: -0.02em }
-
-main { display: grid; grid-template-columns: minmax(0, 1fr) 21.5rem; gap: 1.5rem }
+main { display: grid; grid-template-columns: minmax(0, 1fr) 21.5rem; gap: 2rem 1.5rem }
 .board { display: grid; gap: 0.6rem; align-content: start }
 
 [data-tactic=press] { --tactic: var(--press) }

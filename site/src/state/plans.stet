@@ -25,9 +25,18 @@ pub fn begin_gesture() -> Int {
 }
 
 pub fn set_plan(changed: Plan, gesture: Int? = none) {
-  var next = copy @book
-  next.set_plan(changed)
-  commit(next, gesture: gesture)
+  change(next => next.set_plan(changed), gesture: gesture)
+}
+
+pub fn start_blank() { change(next => next.add("New plan", Plan(@open.budget))) }
+pub fn duplicate() { change(next => next.add(@book.open().name, @open)) }
+pub fn rename(name: Str) { change(next => next.rename(name)) }
+pub fn remove(position: Int) { change(next => next.remove(position)) }
+
+// Looking at another plan changes none, so it's no step of its own.
+pub fn turn_to(position: Int) {
+  @last_gesture = none
+  @saved.change(it => it.turn_to(position))
 }
 
 pub fn clear() { set_plan(Plan(@open.budget)) }
@@ -40,7 +49,9 @@ pub fn set_budget(budget: Budget) -> Bool {
   is_allowed
 }
 
-fn commit(next: Playbook, gesture: Int? = none) {
+fn change(make_change: fn(edit Playbook), gesture: Int? = none) {
+  var next = copy @book
+  make_change(edit next)
   if next == @book { return }
   if gesture is none or gesture != @last_gesture { @history.record(@book) }
   @last_gesture = gesture

@@ -1,0 +1,5 @@
+.masthead { display: flex; flex-wrap: wrap; align-items: center; gap: 0.5rem 1.6rem; padding: 0.8rem 0 0.8rem 1.1rem }
+h1 { margin: 0; font-size: 1.35rem; letter-spacing: -0.02em }
+
+.fixture { display: flex; align-items: center; gap: 0.6rem }
+.fixture input { width: 10rem; min-width: 0; border-color: var(--border); font-weight: 600 }

@@ -1,0 +1,16 @@
+header { display: flex; flex-wrap: wrap; align-items: center; gap: 0.5rem; margin-bottom: 0.6rem }
+hgroup { margin-right: auto }
+
+.open-plan { display: flex; align-items: center; gap: 0.8rem; font-weight: 600; text-align: start; overflow-wrap: anywhere }
+
+.open-plan svg {
+  --coat-opacity: 0.5;
+  flex: none;
+  width: 5.5rem;
+  height: auto;
+  border-radius: 3px;
+  background: var(--grass);
+}
+
+.open-plan[aria-current=true] svg { outline: 2px solid white }
+#plans :global(tr:has([aria-current=true])) { --row-background: rgb(255 255 255 / 0.05) }

@@ -1,0 +1,52 @@
+import test_tabs { BrowserTab, css, open_tab }
+import ../driver { paint, painted, text_of }
+
+with test_tabs
+
+fn names(tab: BrowserTab) -> List<Text> { tab.texts(css(".open-plan")) }
+
+test "a copy is painted on without changing its original" {
+  tab = open_tab("/")
+  tab.click("Copy this plan")
+  expect tab.value("Plan name") == "My plan 2"
+  paint(tab, "Screen", "A1")
+  expect painted(tab, "screen") == "A1 E2 E3 E3 E4"
+  tab.click("Open My plan")
+  expect painted(tab, "screen") == "E2 E3 E3 E4"
+}
+
+test "a new plan is blank, and keeps its name through a reload" {
+  tab = open_tab("/")
+  tab.click("New plan")
+  tab.type("Plan name", " Wing trap ")
+  tab.press("enter")
+  tab.reload()
+  expect names(tab) == ["My plan", "High press", "Low block", "Wing trap"]
+  expect text_of(tab, "#effort-left") == "24 left of"
+}
+
+test "a name that's half typed goes to its own plan, and a blank one is ignored" {
+  tab = open_tab("/")
+  tab.type("Plan name", "Trap")
+  tab.click("Open Low block")
+  tab.type("Plan name", " ")
+  tab.press("enter")
+  expect names(tab) == ["Trap", "High press", "Low block"] and tab.value("Plan name") == "Low block"
+}
+
+test "a deleted plan comes back with Undo, and the last can't be deleted" {
+  tab = open_tab("/")
+  tab.click("Delete My plan")
+  tab.click("Delete Low block")
+  expect tab.value("Plan name") == "High press" and tab.is_disabled("Delete High press")
+  for _ in 0..2 { tab.click("Undo") }
+  expect names(tab) == ["My plan", "High press", "Low block"]
+}
+
+test "a sorted table still opens the plan that's clicked" {
+  tab = open_tab("/")
+  tab.click("Goals")
+  expect names(tab) == ["Low block", "High press", "My plan"]
+  tab.click("Open Low block")
+  expect tab.value("Plan name") == "Low block"
+}
