@@ -1,0 +1,85 @@
+// Counts as text, with a row of `from,to,count` for each thing that happened:
+//
+//     A3,B2,14       14 completed passes from A3 to B2
+//     G3,shot,5      5 shots from G3
+//     G3,lost,9      9 turnovers in G3
+//     start,A3,20    20 possessions that began in A3
+import csv
+import ./counts { Counts, Event }
+import ./pitch { Zone }
+
+pub type Mistake =
+  | not_csv(line: Int)
+  | wrong_cells(line: Int)
+  | unknown_origin(line: Int, cell: Text)
+  | unknown_target(line: Int, cell: Text)
+  | bad_count(line: Int, cell: Text)
+  | too_many(line: Int)
+  | no_actions
+
+// Rows about the same thing add up, and a row with no count is one, so a list of events reads too.
+pub fn parse(text: Str) -> Counts fails Mistake {
+  var rows = csv.reader(text, csv.guess_separator(text)), seen = Counts()
+  while (rows.next() catch e { fail Mistake.not_csv(e.line) }) {
+    cells = rows.row.map(cell => Text(cell.trim()))
+    if cells.all(cell => cell.is_empty()) or cells[0].equals_no_case_ascii("from") { continue }
+    if not 2 <= cells.size <= 3 { fail Mistake.wrong_cells(rows.line) }
+    (zone, event) = parse_event(cells[0], cells[1], rows.line)
+    times = if cells.get(2) is some(cell) { parse_count(cell, rows.line) } else { 1 }
+    if not seen.record(zone, event, times) { fail Mistake.too_many(rows.line) }
+  }
+
+  if seen.actions() == 0 { fail Mistake.no_actions }
+  seen
+}
+
+fn parse_event(from: Str, to: Str, line: Int) -> (Zone, Event) fails Mistake {
+  if from.equals_no_case_ascii("start") {
+    return (pitch.named(to) else fail Mistake.unknown_origin(line, to), :start)
+  }
+
+  origin = pitch.named(from) else fail Mistake.unknown_origin(line, from)
+  match to.lower_ascii() {
+    "shot" | "goal" => (origin, :shot)
+    "lost" | "loss" | "turnover" => (origin, :loss)
+    else => (origin, :pass(pitch.named(to) else fail Mistake.unknown_target(line, to)))
+  }
+}
+
+fn parse_count(cell: Str, line: Int) -> u32 fails Mistake {
+  number = cell.parse_digits(10) else fail Mistake.bad_count(line, cell)
+  u32.of(number) else fail Mistake.too_many(line)
+}
+
+pub fn Mistake.explain(self) -> Text {
+  match self {
+    :not_csv(line) => "Line {line} can't be read. Look for a stray quotation mark."
+    :wrong_cells(line) => "Line {line} should be from, to and a count, as in A3,B2,14."
+    :unknown_origin(line, cell) => "Line {line}: {quoted(cell)} isn't a zone from A1 to H5."
+    :unknown_target(line, cell) =>
+      "Line {line}: {quoted(cell)} isn't a zone from A1 to H5, “shot” or “lost”."
+    :bad_count(line, cell) =>
+      "Line {line}: {quoted(cell)} isn't a count. Use a whole number, 0 or more."
+    :too_many(line) => "Line {line}: that count is too large."
+    :no_actions => "There are no passes, shots or turnovers here yet."
+  }
+}
+
+fn quoted(cell: Str) -> Text { "“{cell.first_bytes(24)}”" }
+
+pub fn write(seen: Counts) -> Text {
+  var text = "from,to,count\n"
+  for zone in pitch.zones {
+    (from, here) = (pitch.name(zone), seen.zones[zone])
+    add_row(edit text, "start", from, here.starts)
+    for to in pitch.zones { add_row(edit text, from, pitch.name(to), here.passes[to]) }
+    add_row(edit text, from, "shot", here.shots)
+    add_row(edit text, from, "lost", here.losses)
+  }
+
+  text
+}
+
+fn add_row(edit text: Text, from: Str, to: Str, count: u32) {
+  if count > 0 { text.add("{from},{to},{count}\n") }
+}
