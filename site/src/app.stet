@@ -1,6 +1,7 @@
 import ./views/findings { Findings }
 import ./views/maps { Maps }
 import ./views/masthead { Masthead }
+import ./views/opponent_panel { OpponentPanel }
 import ./views/plan_table { PlanTable }
 import ./views/route_summary { RouteSummary }
 import ./views/toolbar { Toolbar }
@@ -16,6 +17,7 @@ view Page() {
         <Verdict/><Findings/><RouteSummary/><ZoneCard/>
       </aside>
       <PlanTable/>
+      <OpponentPanel/>
     </main>
   </div>
 }

@@ -25,3 +25,9 @@ pub fn painted(tab: BrowserTab, tactic: Str) -> Text {
 }
 
 pub fn text_of(tab: BrowserTab, selector: Str) -> Text { tab.texts(css(selector)).join(" | ") }
+
+pub fn paste_counts(tab: BrowserTab, sheet: Str) {
+  tab.click("Paste counts")
+  tab.paste("Counts", sheet)
+  tab.click("Use these counts")
+}

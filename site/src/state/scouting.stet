@@ -1,7 +1,45 @@
-// The opponent that every plan is up against.
-import ../rules/made_up
-import ../rules/opponent { Opponent }
+// The opponent that every plan is up against, which is saved in the browser.
+import json { Json }
+import storage
+import ../rules/counts { Counts }
+import ../rules/made_up { Matches, Team }
+import ../rules/opponent { Opponent, Reading }
 
-pub live counts = made_up.scout(:wingers, 6)
-pub live team = Opponent(@counts, :sharp)
-pub live title = made_up.Team.wingers.title
+pub data Pasted { name: Text, seen: Counts }
+
+// Pasted counts are kept while a made-up team is on the board, so that they can be chosen again.
+pub data Choice {
+  made_up_team: Team = :wingers,
+  matches: Matches = 6,
+  reading: Reading = :sharp,
+  pasted: Pasted? = none,
+  faces_pasted: Bool = false,
+}
+
+Choice is Json
+
+live saved = storage.slot("opponent", Choice {})
+
+pub live choice = @saved.value
+
+// The pasted opponent, if that's the one on the board.
+pub live pasted: Pasted? = if @choice.faces_pasted { @choice.pasted } else { none }
+
+pub live title: Text = @pasted?.name else @choice.made_up_team.title
+pub live seen = @pasted?.seen else made_up.scout(@choice.made_up_team, @choice.matches)
+pub live team = Opponent(@seen, @choice.reading)
+
+// With none, it's the pasted opponent that's faced.
+pub fn face(made_up_team: Team?) {
+  @saved.change(it => {
+    it.faces_pasted = made_up_team is none
+    it.made_up_team = made_up_team else it.made_up_team
+  })
+}
+
+pub fn face_pasted(given: Pasted) {
+  @saved.change(it => (it.pasted, it.faces_pasted) = (given, true))
+}
+
+pub fn set_matches(matches: Matches) { @saved.change(it => it.matches = matches) }
+pub fn set_reading(reading: Reading) { @saved.change(it => it.reading = reading) }

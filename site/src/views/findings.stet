@@ -37,7 +37,7 @@ pub view Findings() {
 
 // A zone's name, which is marked if the zone is uncertain, as it is on the pitch.
 pub view ZoneChip(zone: Zone) {
-  live is_uncertain = scouting.counts.is_uncertain(zone)
+  live is_uncertain = scouting.seen.is_uncertain(zone)
 
   <b class="zone-chip" class.uncertain={@is_uncertain} data-tip={pitch.describe(zone)}>
     {pitch.name(zone)} if @is_uncertain { "?" }

@@ -2,4 +2,8 @@
 h1 { margin: 0; font-size: 1.35rem; letter-spacing: -0.02em }
 
 .fixture { display: flex; align-items: center; gap: 0.6rem }
-.fixture input { width: 10rem; min-width: 0; border-color: var(--border); font-weight: 600 }
+.fixture input { width: 10rem }
+.fixture select { width: 13rem }
+.fixture input, .fixture select { min-width: 0; font-weight: 600 }
+
+nav { display: flex; gap: 0.3rem; margin-left: auto }

@@ -1,8 +1,14 @@
 // The page's title, and the fixture: which plan is up against whom.
+import icons { Icon }
+import ../rules/made_up { Team }
 import ../state/plans
 import ../state/scouting
+import ./paste_dialog { PasteDialog }
 
 pub view Masthead() {
+  var is_pasting = false
+  live faced: Team? = if scouting.pasted is none { scouting.choice.made_up_team } else { none }
+
   <header class="masthead">
     <h1>"Pressing Zone Painter"</h1>
     <div class="fixture">
@@ -15,7 +21,16 @@ pub view Masthead() {
         on.change={plans.rename(value)}
       />
       <span class="muted">"against"</span>
-      <strong>{scouting.title}</strong>
+      <select aria-label="Opponent" value={@faced} on.change={scouting.face(value)}>
+        for team in Team.all { <option value={team.name}>{team.title}</option> }
+        if scouting.choice.pasted is some(pasted) { <option value="">{pasted.name}</option> }
+      </select>
     </div>
+    <nav>
+      <button class="ghost" on.click={@is_pasting = true}>
+        <Icon name={icons.clipboard_paste}/>"Paste counts"
+      </button>
+    </nav>
+    if @is_pasting { <PasteDialog on.close={@is_pasting = false}/> }
   </header>
 }

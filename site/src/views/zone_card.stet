@@ -9,7 +9,7 @@ pub view ZoneCard() {
   live zone = board.inspected
   live planned = board.analysis.planned
   live next = @planned.chain.steps[@zone].percents()
-  live actions = scouting.counts.zones[@zone].actions()
+  live actions = scouting.seen.zones[@zone].actions()
 
   <section id="zone-card" class="panel" aria-label="Zone details">
     <p class="place"><ZoneChip zone={@zone}/>" {pitch.describe(@zone)}"</p>
@@ -37,7 +37,7 @@ pub view ZoneCard() {
         <dt>"Recorded actions"</dt>
         <dd id="zone-actions">
           <strong>{@actions.with_commas()}</strong>
-          if scouting.counts.is_uncertain(@zone) { <span class="worse">", so uncertain"</span> }
+          if scouting.seen.is_uncertain(@zone) { <span class="worse">", so uncertain"</span> }
         </dd>
       </div>
     </dl>

@@ -46,7 +46,7 @@ fn take_focus(zone: Zone) {
 }
 
 view ZoneButton(zone: Zone) {
-  live is_uncertain = scouting.counts.is_uncertain(zone)
+  live is_uncertain = scouting.seen.is_uncertain(zone)
   live is_exposed = defense.exposure(plans.open, zone) > 0
 
   // The empty on.pointermove keeps a stroke going when it leaves the pitch. A click that has no

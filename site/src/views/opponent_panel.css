@@ -1,0 +1,5 @@
+#opponent { display: grid; gap: 1rem; align-content: start; overflow-wrap: anywhere }
+.segmented { display: flex; width: 100% }
+.segmented button { flex: 1 }
+input { width: 100% }
+#evidence { margin: 0; color: var(--muted-foreground); font-size: 0.85rem }

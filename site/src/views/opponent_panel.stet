@@ -1,0 +1,66 @@
+// Who the opponent is, how well we know them, and how they react to what's painted.
+import ../rules/figures
+import ../rules/made_up { Matches }
+import ../rules/opponent { Reading }
+import ../rules/pitch
+import ../state/board
+import ../state/scouting
+
+pub view OpponentPanel() {
+  <section id="opponent">
+    <hgroup>
+      <h2>{scouting.title}</h2>
+      <p>
+        if scouting.pasted is none {
+          "Made up. {scouting.choice.made_up_team.summary}."
+        } else {
+          "From the counts that you pasted."
+        }
+      </p>
+    </hgroup>
+    <div>
+      <h3 id="reading-label">"They avoid guarded options"</h3>
+      <div class="segmented" role="group" aria-labelledby="reading-label">
+        for reading in Reading.all {
+          <button
+            class="small"
+            aria-pressed={reading == scouting.choice.reading}
+            on.click={scouting.set_reading(reading)}
+          >
+            {reading.label}
+          </button>
+        }
+      </div>
+    </div>
+    if scouting.pasted is none {
+      <div>
+        <h3>"Matches scouted: {scouting.choice.matches}"</h3>
+        <input
+          type="range"
+          aria-label="Matches scouted"
+          min="1"
+          max={made_up.max_matches}
+          value={Int(scouting.choice.matches)}
+          on.input={if Matches.of(value) is some(matches) { scouting.set_matches(matches) }}
+        />
+      </div>
+    }
+    <Evidence/>
+  </section>
+}
+
+view Evidence() {
+  live uncertain = pitch.zones.count(zone => scouting.seen.is_uncertain(zone))
+  live share = figures.percent(board.analysis.uncertain_share(scouting.seen), places: 0)
+
+  <p id="evidence">
+    "{scouting.seen.actions().with_noun("action", "actions")} recorded. "
+    if @uncertain == 0 {
+      "No zone is uncertain."
+    } else {
+      "{@uncertain.with_noun("zone is", "zones are")} uncertain, with {@share} of their touches."
+    }
+    if not scouting.seen.has_shots() { " No shots were given, so typical rates are assumed." }
+    if not scouting.seen.has_losses() { " No turnovers were given, so typical rates are assumed." }
+  </p>
+}

@@ -1,0 +1,56 @@
+import test_tabs { css, open_tab, role }
+import ../driver { paste_counts, text_of }
+
+with test_tabs
+
+test "pasted counts become the opponent, outlast a reload, and can be chosen again" {
+  tab = open_tab("/")
+  tab.click("Paste counts")
+  tab.type("Team name", " Rovers ")
+  tab.paste("Counts", "A3,B2,30\nB2,C2,29")
+  tab.click("Use these counts")
+  tab.reload()
+  expect text_of(tab, "#opponent h2") == "Rovers"
+  tab.type("Opponent", "Northgate Athletic")
+  expect text_of(tab, "#opponent h2") == "Northgate Athletic"
+  tab.type("Opponent", "Rovers")
+  expect text_of(tab, "#evidence").starts_with("59 actions recorded. 39 zones are uncertain")
+}
+
+test "a zone is marked as uncertain with 29 actions, and not with 30" {
+  tab = open_tab("/")
+  paste_counts(tab, "A3,B2,30\nB2,C2,29")
+  expect tab.count(css(".zone.uncertain")) == 39 and tab.count(css("#zone-A3.uncertain")) == 0
+  expect text_of(tab, "#zone-B2 .figure").ends_with("?")
+  expect text_of(tab, "#zone-A3 .figure").ends_with("%")
+  expect tab.has_text(css("#evidence"), "No shots were given")
+  expect tab.has_text(css("#evidence"), "No turnovers were given")
+}
+
+test "a mistake is explained, changes nothing, and is still there to mend after Escape" {
+  tab = open_tab("/")
+  paste_counts(tab, "A3,B2,30\nB2,Z9,4")
+  expect tab.texts(role(:alert)).has("Line 2: “Z9” isn't a zone from A1 to H5, “shot” or “lost”.")
+  tab.press("escape")
+  expect text_of(tab, "#opponent h2") == "Harbor Wanderers"
+  tab.click("Paste counts")
+  expect tab.value("Counts") == "A3,B2,30\nB2,Z9,4"
+}
+
+test "a made-up team's own counts give the same figures when they're pasted" {
+  tab = open_tab("/")
+  before = text_of(tab, "#outcome, .figure")
+  tab.click("Paste counts")
+  tab.click("Fill in from Harbor Wanderers")
+  tab.click("Use these counts")
+  expect text_of(tab, "#opponent h2") == "Pasted opponent"
+  expect text_of(tab, "#outcome, .figure") == before
+}
+
+test "counts can come from a file" {
+  tab = open_tab("/")
+  tab.add_file("rovers.csv", "text/csv", "A3,B2,30".bytes)
+  tab.click("Paste counts")
+  tab.type(css("input[type=file]"), "rovers.csv")
+  expect tab.value("Counts") == "A3,B2,30"
+}
