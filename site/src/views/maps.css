@@ -12,7 +12,7 @@
 .legend {
   display: flex;
   flex-wrap: wrap;
-  gap: 0.3rem 1.1rem;
+  gap: 0.3rem 0.9rem;
   margin: 0 1.3rem 0 1.1rem;
   color: var(--muted-foreground);
   font-size: 0.8rem;
@@ -20,7 +20,7 @@
 
 .legend p { flex-basis: 100%; margin: 0; color: var(--foreground) }
 .key { display: inline-flex; align-items: center; gap: 0.4rem }
-.ramp { width: 6rem; height: 0.6rem; border-radius: 2px; outline: 1px solid var(--border) }
+.ramp { width: 5rem; height: 0.6rem; border-radius: 2px; outline: 1px solid var(--border) }
 
 .hatch {
   width: 0.9rem;

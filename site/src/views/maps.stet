@@ -42,8 +42,8 @@ view Legend(map: HeatMap) {
       {map.high}
     </span>
     <span class="key"><i class="hatch"></i>"Uncertain: under {counts.enough_actions} actions"</span>
-    <span class="key"><i class="gap"></i>"Exposed behind a press"</span>
-    <span class="key"><i class="line"></i>"Most dangerous route"</span>
-    <span class="key"><i class="line former"></i>"The same, unpainted"</span>
+    <span class="key"><i class="gap"></i>"Exposed by a press"</span>
+    <span class="key"><i class="line"></i>"Worst route"</span>
+    <span class="key"><i class="line former"></i>"Worst route, unpainted"</span>
   </div>
 }

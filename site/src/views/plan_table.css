@@ -1,3 +1,5 @@
+#plans { margin-inline: 1.1rem 1.3rem }
+
 header { display: flex; flex-wrap: wrap; align-items: center; gap: 0.5rem; margin-bottom: 0.6rem }
 hgroup { margin-right: auto }
 
@@ -12,5 +14,5 @@ hgroup { margin-right: auto }
   background: var(--grass);
 }
 
-.open-plan[aria-current=true] svg { outline: 2px solid white }
+.open-plan[aria-current=true] svg { outline: 2px solid white; outline-offset: -2px }
 #plans :global(tr:has([aria-current=true])) { --row-background: rgb(255 255 255 / 0.05) }

@@ -41,11 +41,11 @@ pub view PlanTable() {
   live rows = rows_of(Comparison(scouting.team, plans.book.entries))
   live columns = [
     data_table.column("name", "Plan"),
-    data_table.column("effort", "Effort", numeric: true),
-    data_table.column("prevented", "Danger prevented", numeric: true),
-    data_table.column("goals", "Goals", numeric: true),
-    data_table.column("shots", "Shots", numeric: true),
-    data_table.column("high_wins", "Won in their half", numeric: true),
+    data_table.column("effort", "Effort", width: 96, numeric: true),
+    data_table.column("prevented", "Prevented", width: 112, numeric: true),
+    data_table.column("goals", "Goals", width: 88, numeric: true),
+    data_table.column("shots", "Shots", width: 88, numeric: true),
+    data_table.column("high_wins", "Won in their half", width: 156, numeric: true),
     data_table.actions_column("Delete"),
   ]
   live table = data_table.table(@rows, row => row.name, @columns, is_paged: false)
