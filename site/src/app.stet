@@ -1,3 +1,4 @@
+import ./views/assistant_panel { AssistantPanel }
 import ./views/findings { Findings }
 import ./views/maps { Maps }
 import ./views/masthead { Masthead }
@@ -14,7 +15,7 @@ view Page() {
     <main>
       <section class="board" aria-label="Tactics board"><Toolbar/><Maps/></section>
       <aside class="readings" aria-label="What the plan does">
-        <Verdict/><Findings/><RouteSummary/><ZoneCard/>
+        <Verdict/><Findings/><RouteSummary/><ZoneCard/><AssistantPanel/>
       </aside>
       <PlanTable/>
       <OpponentPanel/>

@@ -1,4 +1,4 @@
-import test_tabs { css, open_tab }
+import test_tabs { css, open_tab, role }
 
 with test_tabs
 
@@ -7,6 +7,6 @@ test "the pitch has forty zones, and the tabs change what they show" {
   expect tab.count(css(".zone")) == 40
   expect tab.is_visible("The chance that we concede, once they have the ball in a zone.")
   tab.click("Clear")
-  tab.click("Prevented")
+  tab.click(role(:tab, "Prevented"))
   expect tab.texts(css("#zone-D3 .figure")) == ["0%"]
 }

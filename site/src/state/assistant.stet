@@ -1,0 +1,36 @@
+// Spends the rest of the budget, a point at a time, while the analyst watches.
+import ../rules/advice { Aim }
+import ./plans
+import ./scouting
+
+// Whether the latest run stopped because no point would help.
+pub var has_given_up = false
+
+pub action spend(aim: Aim) {
+  restart if running
+
+  @has_given_up = false
+  gesture = plans.begin_gesture()
+  faced = copy scouting.choice
+  loop {
+    dab = advice.best_dab(scouting.team, plans.open, aim) else break
+    var changed = copy plans.open
+    _ = changed.paint(dab.zone, dab.tactic)
+    plans.set_plan(changed, gesture: gesture)
+
+    // If she changes anything meanwhile, she has taken over.
+    left_as = copy plans.book
+    await sleep(80ms)
+    if plans.book != left_as or scouting.choice != faced { return }
+  }
+
+  @has_given_up = plans.open.left() > 0
+}
+
+pub fn stop() { spend.stop() }
+
+task forget_giving_up {
+  restart on plans.book, scouting.choice
+
+  @has_given_up = false
+}
