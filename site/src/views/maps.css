@@ -1,4 +1,5 @@
-.map-tabs { gap: 1.3rem; margin-inline: 1.1rem 1.3rem }
+.map-bar { display: flex; flex-wrap: wrap; align-items: center; gap: 0.5rem; margin-inline: 1.1rem 1.3rem }
+.map-tabs { gap: 1rem }
 .map-tabs :global([role=tab]) { gap: 0.55rem; padding-block: 0.4rem }
 .map-panel { padding: 0 }
 

@@ -3,26 +3,30 @@ import widgets/tabs
 import ../rules/counts
 import ../rules/heat_map { HeatMap }
 import ../state/board
+import ./balls { WatchButton }
 import ./field
 import ./stage { Stage }
 
 pub view Maps() {
   <Stage/>
-  <tabs.Tabs
-    id="maps"
-    class="map-tabs"
-    aria-label="Maps"
-    items={HeatMap.all}
-    selected={board.map}
-    on.select={board.show(value)}
-  >
-    view label(map) {
-      <svg class="thumbnail" viewBox={field.view_box} aria-hidden="true">
-        <field.Heat cells={map.cells(board.analysis)}/>
-      </svg>
-      {map.title}
-    }
-  </tabs.Tabs>
+  <div class="map-bar">
+    <tabs.Tabs
+      id="maps"
+      class="map-tabs"
+      aria-label="Maps"
+      items={HeatMap.all}
+      selected={board.map}
+      on.select={board.show(value)}
+    >
+      view label(map) {
+        <svg class="thumbnail" viewBox={field.view_box} aria-hidden="true">
+          <field.Heat cells={map.cells(board.analysis)}/>
+        </svg>
+        {map.title}
+      }
+    </tabs.Tabs>
+    <WatchButton/>
+  </div>
   <tabs.Panel id="maps" class="map-panel">
     <Legend map={board.map}/>
   </tabs.Panel>

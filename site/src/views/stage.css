@@ -45,3 +45,7 @@
 
 .pitch > svg { position: absolute; inset: 0; width: 100%; height: 100% }
 .glow { filter: blur(2.2cqw) }
+.faint { opacity: 0.3 }
+
+/* On a layer of its own, this doesn't make the browser redo the filters under it at each frame. */
+.animated { will-change: transform }

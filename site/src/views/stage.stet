@@ -2,7 +2,9 @@
 import ../rules/pitch
 import ../state/board
 import ../state/plans
+import ../state/replay
 import ./arrows { Arrows }
+import ./balls { Balls }
 import ./field
 import ./paint
 import ./zones { Zones }
@@ -22,7 +24,14 @@ pub view Stage() {
       <svg viewBox={field.view_box} aria-hidden="true">
         <field.Markings/><paint.Bristles/><paint.Paint plan={plans.open}/>
       </svg>
-      <svg viewBox={field.view_box} aria-hidden="true"><Arrows/></svg>
+      <svg class.faint={replay.is_playing} viewBox={field.view_box} aria-hidden="true">
+        <Arrows/>
+      </svg>
+      if replay.moving is some(moving) {
+        <svg class="animated" viewBox={field.view_box} aria-hidden="true">
+          <Balls moving={moving}/>
+        </svg>
+      }
       <Zones/>
     </div>
     <div class="our-goal"><span>"Our goal"</span></div>
