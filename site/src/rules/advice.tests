@@ -1,7 +1,7 @@
 import ./fixtures { plan_of, simple_team, zone }
 
 // Every possession starts in A3, where a point of pressing ends 14% of them. Standing off in D3
-// takes 8% off the shots there, and a screen in B3 cuts out 6% of the first passes.
+// takes 10% off the shots there, and a screen in B3 cuts out 6% of the first passes.
 test "the best point goes where every possession has to pass" {
   expect best_dab(simple_team(:rigid), plan_of(), :concede_less)
     == Dab { zone: zone("A3"), tactic: :press }

@@ -10,7 +10,7 @@ import ./style { Habit, scaled_to }
 const press_wins_at_their_end = 0.14
 const press_wins_at_our_end = 0.04
 const screen_cuts_out = 0.06
-const standing_off = Pressure { losses: 0.9, forward_passes: 0.72, shot_quality: 0.92 }
+const standing_off = Pressure { losses: 0.9, forward_passes: 0.72, shot_quality: 0.9 }
 const space_behind_press = Pressure { losses: 0.78, forward_passes: 1.15, shot_quality: 1.12 }
 
 // How much a point puts a passer off a zone. Space behind a press draws them in.
@@ -21,6 +21,10 @@ table guard_per_point(tactic: Tactic) -> F64 {
 }
 
 const lure_of_space = 0.2
+
+// Near our goal the passes are guarded already, so a screen there adds less, and puts them off
+// less.
+const slack_by_column = [1.0, 1.0, 1.0, 1.0, 1.0, 0.7, 0.4, 0.2]
 
 // Factors on what the player on the ball would otherwise do.
 data Pressure { losses: F64, forward_passes: F64, shot_quality: F64 }
@@ -65,14 +69,15 @@ data Cover {
 
 fn cover_of(plan: Plan, zone: Zone, reading: F64) -> Cover {
   exposed = exposure(plan, zone)
+  slack = slack_by_column[pitch.column(zone)]
   screens = plan.points(zone, :screen)
   guard = Tactic.all.sum(tactic => guard_per_point(tactic) * F64(plan.points(zone, tactic)))
   Cover {
     press_wins: 1.0 - (1.0 - press_wins_per_point(zone)).powi(plan.points(zone, :press)),
     on_ball: pressure_on_ball(plan.points(zone, :stand_off), exposed),
-    lets_by: (1.0 - screen_cuts_out).powi(screens),
-    appeal_into: (reading * (lure_of_space * F64(exposed) - guard)).exp(),
-    appeal_across: (-reading * guard_per_point(:screen) * F64(screens)).exp(),
+    lets_by: (1.0 - slack * screen_cuts_out).powi(screens),
+    appeal_into: (reading * (lure_of_space * F64(exposed) - slack * guard)).exp(),
+    appeal_across: (-reading * slack * guard_per_point(:screen) * F64(screens)).exp(),
   }
 }
 

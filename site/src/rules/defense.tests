@@ -36,10 +36,17 @@ test "screens cut out passes across and into their zones, in the order that the 
   expect is_about(step.passes[zone("D1")], 0.4)
 }
 
+test "a screen cuts out less near our goal" {
+  var team = simple_team(:rigid)
+  team.habits[zone("G3")].passes.swap(zone("D3"), zone("H3"))
+  step = Chain(team, plan_of(screen: "H3")).steps[zone("G3")]
+  expect is_about(step.interceptions[zone("H3")], 0.4 * 0.012)
+}
+
 test "standing off wins the ball less, but spoils shots" {
   chain = Chain(simple_team(:rigid), plan_of(stand_off: "D3"))
   expect is_about(chain.steps[zone("D3")].tackle, 0.18)
-  expect chain.shot_quality[zone("D3")].is_near(0.92 * style.shot_quality(zone("D3")), 1e-12)
+  expect chain.shot_quality[zone("D3")].is_near(0.9 * style.shot_quality(zone("D3")), 1e-12)
 }
 
 test "standing off turns forward passes sideways" {

@@ -5,7 +5,7 @@ import ./pitch { Zone }
 
 pub table HeatMap | title: Str   | caption: Str | low: Str | high: Str {
   danger          | "Danger"     | "The chance that we concede, once they have the ball in a zone." | "0.8%" | "12%"
-  prevented       | "Prevented"  | "How each zone's danger has changed from having nothing painted." | "−40%" | "+40%"
+  prevented       | "Prevented"  | "How each zone's danger has changed from having nothing painted." | "−60%" | "+60%"
   wins            | "Ball wins"  | "Where we win the ball, in every 100 of their possessions." | "0" | "8"
   space           | "Open space" | "The touches that they gain or lose in each zone, in every 100 possessions." | "−8" | "+8"
 }
@@ -29,7 +29,7 @@ fn HeatMap.cell(self, found: Analysis, zone: Zone) -> Cell {
     }
     :prevented => {
       change = found.danger_change(zone)
-      shaded(figures.signed_percent(change), change / 0.4)
+      shaded(figures.signed_percent(change), change / 0.6)
     }
     :wins => {
       wins = found.planned.wins[zone]

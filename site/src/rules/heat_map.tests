@@ -13,5 +13,5 @@ test "each map shows its own figure" {
 
 test "a shade is in proportion to its legend" {
   found = Analysis(simple_team(:rigid), plan_of(press: "A3"))
-  expect HeatMap.prevented.cell(found, zone("A3")).shade.is_near(-14.0 / 40.0, 1e-4)
+  expect HeatMap.prevented.cell(found, zone("A3")).shade.is_near(-14.0 / 60.0, 1e-4)
 }

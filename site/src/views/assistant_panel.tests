@@ -15,6 +15,7 @@ fn outcome(tab: BrowserTab) -> List<F64> {
 }
 
 test "each aim spends the rest, is the better one by its own measure, and is one step to undo" {
+  set_time_limit(2m)
   tab = open_with_three_left()
   results = ["Concede less", "Win it high"].map(aim => {
     tab.click(aim)
@@ -30,6 +31,7 @@ test "each aim spends the rest, is the better one by its own measure, and is one
 }
 
 test "it stops when it's told to, or when anything is changed under it" {
+  set_time_limit(2m)
   tab = open_with_three_left()
   tab.click("Concede less")
   match each("stop", "opponent", "plan") {

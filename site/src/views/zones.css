@@ -43,6 +43,7 @@
   inset: auto 0 13%;
   display: flex;
   justify-content: center;
+  gap: 0.2em;
   color: var(--tactic);
   font-size: max(1.9cqw, 10px);
   filter: drop-shadow(0 1px 2px rgb(0 0 0 / 0.8));
