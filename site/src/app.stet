@@ -1,3 +1,5 @@
+import widgets/tooltips
+import ./state/commands
 import ./views/assistant_panel { AssistantPanel }
 import ./views/findings { Findings }
 import ./views/maps { Maps }
@@ -10,7 +12,7 @@ import ./views/verdict { Verdict }
 import ./views/zone_card { ZoneCard }
 
 view Page() {
-  <div class="app dark">
+  <div class="app dark" on.keydown={commands.hear(event)}>
     <Masthead/>
     <main>
       <section class="board" aria-label="Tactics board"><Toolbar/><Maps/></section>
@@ -20,5 +22,6 @@ view Page() {
       <PlanTable/>
       <OpponentPanel/>
     </main>
+    <tooltips.Tooltips/>
   </div>
 }

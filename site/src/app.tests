@@ -10,3 +10,25 @@ test "the pitch has forty zones, and the tabs change what they show" {
   tab.click(role(:tab, "Prevented"))
   expect tab.texts(css("#zone-D3 .figure")) == ["0%"]
 }
+
+test "the keys pick a brush, turn the maps and undo, but not while a name is typed" {
+  tab = open_tab("/")
+  for key in ["2", "m", "m"] { tab.press(key) }
+  expect tab.attribute("Screen", "aria-pressed") == "true"
+  expect tab.is_visible("Where we win the ball, in every 100 of their possessions.")
+  tab.click("Clear")
+  tab.press("ctrl+z")
+  expect tab.is_enabled("Clear")
+  tab.press("ctrl+shift+z")
+  expect tab.is_disabled("Clear")
+  tab.type("Plan name", "4-4-1")
+  expect tab.attribute("Screen", "aria-pressed") == "true"
+}
+
+test "the guide opens and closes" {
+  tab = open_tab("/")
+  tab.click("How it works")
+  expect tab.has_text(role(:dialog), "Markov chain")
+  tab.click("Close")
+  expect tab.count(role(:dialog)) == 0
+}

@@ -3,10 +3,12 @@ import icons { Icon }
 import ../rules/made_up { Team }
 import ../state/plans
 import ../state/scouting
+import ./guide { Guide }
 import ./paste_dialog { PasteDialog }
 
 pub view Masthead() {
   var is_pasting = false
+  var shows_guide = false
   live faced: Team? = if scouting.pasted is none { scouting.choice.made_up_team } else { none }
 
   <header class="masthead">
@@ -30,7 +32,9 @@ pub view Masthead() {
       <button class="ghost" on.click={@is_pasting = true}>
         <Icon name={icons.clipboard_paste}/>"Paste counts"
       </button>
+      <button class="ghost" on.click={@shows_guide = true}><Icon name={icons.circle_help}/>"How it works"</button>
     </nav>
+    if @shows_guide { <Guide on.close={@shows_guide = false}/> }
     if @is_pasting { <PasteDialog on.close={@is_pasting = false}/> }
   </header>
 }

@@ -1,0 +1,41 @@
+// The dialog that explains the model, and lists the keys.
+import widgets/dialog
+import widgets/shortcuts
+import ../rules/counts
+import ../rules/opponent
+import ../rules/plan { Tactic }
+import ../state/commands
+import ./paint
+
+table effect_of(tactic: Tactic) -> Str {
+  :press => "Wins the ball before its carrier can act: 14% of the time by their goal, falling to 4% by ours. It exposes the zone behind, where they keep the ball and shoot better, until that has as many points."
+  :screen => "Cuts out 6% of the passes into the zone or across it, and less in the last three columns, where passes are guarded already."
+  :stand_off => "Makes a forward pass 28% less tempting and a shot 10% worse, but wins the ball 10% less often."
+}
+
+pub view Guide(on.close) {
+  <dialog.Dialog aria-label="How it works" class="guide" on.close={on.close()}>
+    <h2 tabindex="-1" autofocus>"How it works"</h2>
+    <p>
+      "They attack from left to right. In each zone they pass, shoot or turn the ball over, as often as their counts say. "
+      "The page follows that Markov chain to its end, with your plan and with nothing painted."
+    </p>
+    <h3>"What one point does"</h3>
+    <ul>
+      for tactic in Tactic.all {
+        <li data-tactic={tactic}><b><paint.Mark tactic={tactic}/>{tactic.label}</b><span>{effect_of(tactic)}</span></li>
+      }
+    </ul>
+    <p>"They also favor passes to less guarded zones, as strongly as you set below the pitch."</p>
+    <h3>"How far to trust it"</h3>
+    <p>
+      "Each zone's counts are blended with {opponent.borrowed_actions.to_fixed(0)} actions of a typical team, and a zone with under {counts.enough_actions} of its own is hatched and has a question mark. "
+      "A route uses only passes that are at least 2% of their usual play from a zone. "
+      "The effects and the shots' quality are plausible guesses, and aren't fitted to real matches."
+    </p>
+    <h3>"Keys"</h3>
+    <p>"On the pitch, the arrows move, Enter uses the brush, and Delete erases."</p>
+    <shortcuts.Sheet class="keys" commands={commands.all}/>
+    <footer><button on.click={on.close()}>"Close"</button></footer>
+  </dialog.Dialog>
+}
