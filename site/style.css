@@ -11,9 +11,12 @@
   --better: #6fd4f2;
   --threat: #ff9b6b;
   --font-size: 15px;
+
+  /* The rulers and the goal stick out this far beside the pitch, and the rest lines up with it. */
+  --gutter: 1.2rem;
 }
 
-.app { max-width: 92rem; margin-inline: auto; padding: 0 1.5rem 3rem }
+.app { margin-inline: auto; padding: 0 1.5rem 3rem }
 
 main { display: grid; grid-template-columns: minmax(0, 1fr) 21.5rem; gap: 2rem 1.5rem }
 .board { display: grid; gap: 0.6rem; align-content: start }
@@ -45,3 +48,18 @@ h3 {
 .measures div { display: flex; align-items: baseline; justify-content: space-between }
 .measures dt { color: inherit; font-size: inherit; font-weight: 400 }
 .measures dd { margin: 0; font-variant-numeric: tabular-nums }
+
+/* On a wide, short window, the pitch is kept small enough to be seen whole with its tabs. */
+@media (width >= 76rem) {
+  .app { max-width: clamp(76rem, 154dvh + 5rem, 110rem) }
+}
+
+@media (width < 64rem) {
+  main { grid-template-columns: minmax(0, 1fr) }
+  .readings { grid-template-columns: repeat(auto-fit, minmax(min(19rem, 100%), 1fr)); gap: 1rem 1.5rem; margin-inline: var(--gutter) }
+}
+
+@media (width < 40rem) {
+  :root { --gutter: 0rem }
+  .app { padding-inline: 0.7rem }
+}

@@ -32,3 +32,14 @@ test "the guide opens and closes" {
   tab.click("Close")
   expect tab.count(role(:dialog)) == 0
 }
+
+test "the page fits a phone and a tablet" {
+  tab = open_tab("/")
+  tab.resize(each(360, 800, 1024, 1220), 800)
+  tab.click("Watch them play")
+  expect not tab.overflows_horizontally(css("html"))
+
+  // A plan's name has room for a line or two, and isn't squeezed into a column of letters.
+  expect tab.bounding_boxes(css(".open-plan span")).all(name => name.height < 50.0)
+  expect tab.texts(css(".headline")).size == 1
+}

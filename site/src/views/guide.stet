@@ -8,8 +8,8 @@ import ../state/commands
 import ./paint
 
 table effect_of(tactic: Tactic) -> Str {
-  :press => "Wins the ball before its carrier can act: 14% of the time by their goal, falling to 4% by ours. It exposes the zone behind, where they keep the ball and shoot better, until that has as many points."
-  :screen => "Cuts out 6% of the passes into the zone or across it, and less in the last three columns, where passes are guarded already."
+  :press     => "Wins the ball before its carrier can act: 14% of the time by their goal, falling to 4% by ours. It exposes the zone behind, where they keep the ball and shoot better, until that has as many points."
+  :screen    => "Cuts out 6% of the passes into the zone or across it, and less in the last three columns, where passes are guarded already."
   :stand_off => "Makes a forward pass 28% less tempting and a shot 10% worse, but wins the ball 10% less often."
 }
 
@@ -23,7 +23,9 @@ pub view Guide(on.close) {
     <h3>"What one point does"</h3>
     <ul>
       for tactic in Tactic.all {
-        <li data-tactic={tactic}><b><paint.Mark tactic={tactic}/>{tactic.label}</b><span>{effect_of(tactic)}</span></li>
+        <li data-tactic={tactic}>
+          <b><paint.Mark tactic={tactic}/>{tactic.label}</b><span>{effect_of(tactic)}</span>
+        </li>
       }
     </ul>
     <p>"They also favor passes to less guarded zones, as strongly as you set below the pitch."</p>

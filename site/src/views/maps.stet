@@ -6,6 +6,7 @@ import ../state/board
 import ./balls { WatchButton }
 import ./field
 import ./stage { Stage }
+import ./verdict { Headline }
 
 pub view Maps() {
   <Stage/>
@@ -25,6 +26,7 @@ pub view Maps() {
         {map.title}
       }
     </tabs.Tabs>
+    <Headline is_beside_pitch={true}/>
     <WatchButton/>
   </div>
   <tabs.Panel id="maps" class="map-panel">

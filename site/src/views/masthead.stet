@@ -29,10 +29,12 @@ pub view Masthead() {
       </select>
     </div>
     <nav>
-      <button class="ghost" on.click={@is_pasting = true}>
-        <Icon name={icons.clipboard_paste}/>"Paste counts"
+      <button class="ghost" aria-label="Paste counts" on.click={@is_pasting = true}>
+        <Icon name={icons.clipboard_paste}/><span>"Paste counts"</span>
       </button>
-      <button class="ghost" on.click={@shows_guide = true}><Icon name={icons.circle_help}/>"How it works"</button>
+      <button class="ghost" aria-label="How it works" on.click={@shows_guide = true}>
+        <Icon name={icons.circle_help}/><span>"How it works"</span>
+      </button>
     </nav>
     if @shows_guide { <Guide on.close={@shows_guide = false}/> }
     if @is_pasting { <PasteDialog on.close={@is_pasting = false}/> }

@@ -3,3 +3,7 @@
 .segmented button { flex: 1 }
 input { width: 100% }
 #evidence { margin: 0; color: var(--muted-foreground); font-size: 0.85rem }
+
+@media (width < 76rem) {
+  #opponent { max-width: 30rem; margin-inline: var(--gutter) }
+}

@@ -1,4 +1,4 @@
-#plans { margin-inline: 1.1rem 1.3rem }
+#plans { margin-inline: var(--gutter) }
 
 header { display: flex; flex-wrap: wrap; align-items: center; gap: 0.5rem; margin-bottom: 0.6rem }
 hgroup { margin-right: auto }
@@ -16,3 +16,7 @@ hgroup { margin-right: auto }
 
 .open-plan[aria-current=true] svg { outline: 2px solid white; outline-offset: -2px }
 #plans :global(tr:has([aria-current=true])) { --row-background: rgb(255 255 255 / 0.05) }
+
+@media (width < 76rem) {
+  #plans { grid-column: 1 / -1 }
+}

@@ -59,7 +59,7 @@ pub view PlanTable() {
       <button on.click={plans.duplicate()}><Icon name={icons.copy_plus}/>"Copy this plan"</button>
       <button on.click={plans.start_blank()}><Icon name={icons.plus}/>"New plan"</button>
     </header>
-    <data_table.Table table={@table} label="Plans">
+    <data_table.Table table={@table} label="Plans" class="in-pane">
       view cell(row, column) { <Cell row={row} column={column}/> }
     </data_table.Table>
   </section>

@@ -1,6 +1,6 @@
 .stage {
   display: grid;
-  grid-template: ". columns ." auto "lanes pitch goal" auto / 1.1rem minmax(0, 1fr) 1.3rem;
+  grid-template: ". columns ." auto "lanes pitch goal" auto / max(var(--gutter), 0.7rem) minmax(0, 1fr) max(var(--gutter), 0.3rem);
   user-select: none;
 }
 
@@ -49,3 +49,8 @@
 
 /* On a layer of its own, this doesn't make the browser redo the filters under it at each frame. */
 .animated { will-change: transform }
+
+@media (width < 40rem) {
+  .our-goal { height: 2rem; padding: 0 }
+  .our-goal span { display: none }
+}

@@ -1,4 +1,4 @@
-.toolbar { display: flex; flex-wrap: wrap; align-items: center; gap: 0.5rem 1.2rem; margin-left: 1.1rem }
+.toolbar { display: flex; flex-wrap: wrap; align-items: center; gap: 0.5rem 1.2rem; margin-inline: var(--gutter) 0 }
 .tools, .history { display: flex; gap: 0.3rem }
 
 .tool :global(svg) { color: var(--tactic, inherit) }
@@ -20,9 +20,20 @@
 .bar i { background: var(--tactic, transparent); transition: flex-grow 0.2s }
 
 /* The line keeps its height, so that a refusal doesn't move the pitch under a stroke. */
-#hint { height: 1lh; margin: 0 0 -0.3rem 1.1rem; color: var(--muted-foreground); font-size: 0.85rem }
+#hint { height: 1lh; margin: 0 0 -0.3rem var(--gutter); color: var(--muted-foreground); font-size: 0.85rem }
 #hint.refused { color: var(--threat); font-weight: 600 }
 
-@media (width < 72rem) {
+@media (width < 76rem) {
   #hint { height: 2lh }
+}
+
+@media (width < 56rem) {
+  .tools { flex-basis: 100% }
+  .tool { flex: 1 }
+}
+
+@media (width < 40rem) {
+  .toolbar { column-gap: 0.3rem }
+  .tool { flex-direction: column; gap: 0.1rem; height: auto; padding: 0.4rem 0; font-size: 0.8rem }
+  .history { gap: 0 }
 }

@@ -7,8 +7,8 @@ import ./paint
 
 table hint(tool: Tool) -> Str {
   :paint(:press)     => "Drag on the pitch to press. That wins the ball, most of all near their goal, but exposes the zone behind."
-  :paint(:screen)    => "Drag on the pitch to screen. That cuts out passes into a zone and across it, but does less near our goal."
-  :paint(:stand_off) => "Drag on the pitch to stand off. That wins the ball less often, but slows their advance and spoils their shots."
+  :paint(:screen)    => "Drag on the pitch to screen. That cuts out passes into or across a zone, less so near our goal."
+  :paint(:stand_off) => "Drag on the pitch to stand off. That slows them and spoils shots, but wins the ball less."
   :erase             => "Drag on the pitch to take back a point from each zone. The right button erases with any brush."
   :inspect           => "Point at a zone to see where they pass from it. Click to start the most dangerous route there."
 }

@@ -5,19 +5,9 @@ import ../state/board
 pub view Verdict() {
   live before = board.analysis.unpainted.outcome
   live after = board.analysis.planned.outcome
-  live change = board.analysis.goal_change()
-  live size = figures.percent(@change.abs(), places: 0)
 
   <section class="panel">
-    <h2 id="headline" aria-live="polite">
-      if @size == "0%" {
-        <strong>"0%"</strong>" of the danger prevented"
-      } else if @change < 0.0 {
-        <strong class="better">{@size}</strong>" of the danger prevented"
-      } else {
-        <strong class="worse">{@size}</strong>" more danger than unpainted"
-      }
-    </h2>
+    <Headline/>
     <h3>"In 100 possessions: unpainted → this plan"</h3>
     <dl id="outcome" class="measures">
       <Measure label="Goals conceded" before={@before.goal} after={@after.goal} places={2}/>
@@ -29,6 +19,27 @@ pub view Verdict() {
       />
     </dl>
   </section>
+}
+
+// In a narrow window this is drawn just under the pitch, where it can be seen while painting.
+pub view Headline(is_beside_pitch: Bool = false) {
+  live change = board.analysis.goal_change()
+  live size = figures.percent(@change.abs(), places: 0)
+
+  <h2
+    class="headline"
+    class.beside-pitch={is_beside_pitch}
+    class.in-panel={not is_beside_pitch}
+    aria-live="polite"
+  >
+    if @size == "0%" {
+      <strong>"0%"</strong>" of the danger prevented"
+    } else if @change < 0.0 {
+      <strong class="better">{@size}</strong>" of the danger prevented"
+    } else {
+      <strong class="worse">{@size}</strong>" more danger than unpainted"
+    }
+  </h2>
 }
 
 view Measure(label: Str, before: F64, after: F64, places: Int = 1) {
