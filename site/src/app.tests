@@ -43,3 +43,18 @@ test "the page fits a phone and a tablet" {
   expect tab.bounding_boxes(css(".open-plan span")).all(name => name.height < 50.0)
   expect tab.texts(css(".headline")).size == 1
 }
+
+test "saved text that's damaged, or over its budget, gives way to the starter" {
+  tab = open_tab("/")
+  tab.click("Open Low block")
+  saved = tab.stored(:local, "playbook") else panic("the playbook wasn't saved")
+  tab.store(:local, "playbook", saved.replace(`"budget":24`, `"budget":3`))
+  tab.store(:local, "opponent", `{"faces_pasted":true,"pasted":{"name":"X","seen":{"zones":[]}}}`)
+  tab.reload()
+  expect tab.value("Budget") == "24" and tab.texts(css("#opponent h2")) == ["Harbor Wanderers"]
+}
+
+test "random use breaks nothing" {
+  set_time_limit(3m)
+  open_tab("/").run_random_steps(120)
+}
