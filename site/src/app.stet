@@ -1,3 +1,4 @@
+import widgets/toasts
 import widgets/tooltips
 import ./state/commands
 import ./views/assistant_panel { AssistantPanel }
@@ -22,6 +23,7 @@ view Page() {
       <PlanTable/>
       <OpponentPanel/>
     </main>
+    <toasts.ToastList/>
     <tooltips.Tooltips/>
   </div>
 }

@@ -1,5 +1,6 @@
 // The playbook, which is saved in the browser, and its history for Undo.
 import storage
+import widgets/toasts
 import extra/undo
 import ../rules/plan { Budget, Plan }
 import ../rules/playbook { Playbook }
@@ -31,7 +32,17 @@ pub fn set_plan(changed: Plan, gesture: Int? = none) {
 pub fn start_blank() { change(next => next.add("New plan", Plan(@open.budget))) }
 pub fn duplicate() { change(next => next.add(@book.open().name, @open)) }
 pub fn rename(name: Str) { change(next => next.rename(name)) }
-pub fn remove(position: Int) { change(next => next.remove(position)) }
+
+// The toolbar's Undo may have scrolled out of sight, so a toast offers to bring the plan back.
+pub action remove(position: Int) {
+  overlap if running
+
+  gone = copy @book.entries[position]
+  change(next => next.remove(position))
+  if await toasts.show_with_button("Deleted {gone.name}.", "Bring it back") and not @book.entries.has(gone) {
+    change(next => next.add(gone.name, gone.plan))
+  }
+}
 
 // Looking at another plan changes none, so it's no step of its own.
 pub fn turn_to(position: Int) {

@@ -48,7 +48,7 @@ pub view PlanTable() {
     data_table.column("high_wins", "Won in their half", width: 156, numeric: true),
     data_table.actions_column("Delete"),
   ]
-  live table = data_table.table(@rows, row => row.name, @columns, is_paged: false)
+  live table = data_table.table(@rows, row => "{row.position}", @columns, is_paged: false)
 
   <section id="plans">
     <header>

@@ -1,5 +1,5 @@
 import test_tabs { BrowserTab, css, open_tab }
-import ../driver { paint, painted, text_of }
+import ../driver { paint, painted, text_of, zone }
 
 with test_tabs
 
@@ -49,4 +49,15 @@ test "a sorted table still opens the plan that's clicked" {
   expect names(tab) == ["Low block", "High press", "My plan"]
   tab.click("Open Low block")
   expect tab.value("Plan name") == "Low block"
+}
+
+test "the toast brings a deleted plan back once, and keeps what was painted since" {
+  tab = open_tab("/")
+  tab.click("Delete High press")
+  if each(false, true) { tab.click("Undo") }
+  tab.press_in(zone("A1"), "enter")
+  tab.click("Bring it back")
+  expect names(tab).sorted() == ["High press", "Low block", "My plan"]
+  tab.click("Open My plan")
+  expect painted(tab, "press").starts_with("A1 ")
 }
