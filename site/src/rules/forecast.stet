@@ -24,13 +24,17 @@ pub fn Forecast.new(take chain: Chain) -> Forecast {
   danger = linear.solve(goal_chances, (from, to) => fraction(chain.steps[from].passes[to]))
   touches = expected_touches(chain)
   wins = expected_wins(chain, touches)
-  outcome = outcome_of(chain)
+  outcome = add_up(chain, touches, wins)
   Forecast { chain, danger, touches, wins, outcome }
 }
 
+// This is quicker than a whole Forecast, since it leaves out the danger in each zone.
 pub fn outcome_of(chain: Chain) -> Outcome {
   touches = expected_touches(chain)
-  wins = expected_wins(chain, touches)
+  add_up(chain, touches, expected_wins(chain, touches))
+}
+
+fn add_up(chain: Chain, touches: [F64], wins: [F64]) -> Outcome {
   Outcome {
     goal: pitch.zones.sum(zone => touches[zone] * chain.goal_chance(zone)),
     shot: pitch.zones.sum(zone => touches[zone] * fraction(chain.steps[zone].shot)),

@@ -71,7 +71,7 @@ fn apply(using: Tool, zone: Zone, gesture: Int? = none) {
       :painted => {}
       :zone_is_full =>
         @refusal = "{pitch.name(zone)} is full. A zone holds {plan.max_points} points."
-      :budget_is_spent => @refusal = "The budget is spent. Erase some effort, or raise it."
+      :budget_is_spent => @refusal = "No effort is left. Erase some, or raise the budget."
     }
   }
 

@@ -1,7 +1,7 @@
 // The playbook, which is saved in the browser, and its history for Undo.
 import storage
-import widgets/toasts
 import extra/undo
+import widgets/toasts
 import ../rules/plan { Budget, Plan }
 import ../rules/playbook { Playbook }
 
@@ -39,7 +39,8 @@ pub action remove(position: Int) {
 
   gone = copy @book.entries[position]
   change(next => next.remove(position))
-  if await toasts.show_with_button("Deleted {gone.name}.", "Bring it back") and not @book.entries.has(gone) {
+  if await toasts.show_with_button("Deleted {gone.name}.", "Bring it back")
+      and not @book.entries.has(gone) {
     change(next => next.add(gone.name, gone.plan))
   }
 }

@@ -15,3 +15,6 @@
 }
 
 #fan .leg { stroke: #ffd9a0; opacity: 0.8 }
+
+/* A browser that can't take the color from the line keeps white. */
+#arrowhead path { fill: white; fill: context-stroke }

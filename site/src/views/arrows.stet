@@ -18,7 +18,7 @@ pub view Arrows() {
     markerHeight="3.6"
     orient="auto"
   >
-    <path d="M 0 0 L 4 2 L 0 4 L 0.8 2 z" fill="context-stroke"/>
+    <path d="M 0 0 L 4 2 L 0 4 L 0.8 2 z"/>
   </marker>
   if board.unpainted_route.stops != board.worst_route.stops {
     <polyline id="former-route" points={points_along(board.unpainted_route)}/>

@@ -4,6 +4,11 @@ import ../rules/advice { Aim }
 import ../state/assistant
 import ../state/plans
 
+table purpose(aim: Aim) -> Str {
+  :concede_less => "Put each point where it prevents the most goals"
+  :win_it_high  => "Put each point where it wins the ball most in their half"
+}
+
 pub view AssistantPanel() {
   live left = plans.open.left()
 
@@ -15,9 +20,13 @@ pub view AssistantPanel() {
         "Spend the other {@left.with_noun("point", "points")} for me"
       }
     </h3>
-    <div class="row">
+    <div class="row" style.gap="0.3rem">
       for aim in Aim.all {
-        <button disabled={@left == 0 or assistant.spend.running} on.click={assistant.spend(aim)}>
+        <button
+          data-tip={purpose(aim)}
+          disabled={@left == 0 or assistant.spend.running}
+          on.click={assistant.spend(aim)}
+        >
           <Icon name={icons.wand_sparkles}/>{aim.label}
         </button>
       }

@@ -71,7 +71,7 @@ test "a stroke stops painting when the budget runs out" {
   move_to(tab, "H1")
   tab.pointer_up()
   expect painted(tab, "press") == "A1 B1 C1"
-  expect text_of(tab, "#hint") == "The budget is spent. Erase some effort, or raise it."
+  expect text_of(tab, "#hint") == "No effort is left. Erase some, or raise the budget."
 }
 
 test "a finger paints, a second one doesn't, and an interrupted touch ends the stroke" {
