@@ -1,9 +1,7 @@
-.paste { width: min(36rem, 100% - 2rem) }
+.paste { --code-min-height: 10rem; --code-max-height: 10rem; width: min(36rem, 100% - 2rem) }
 .format { font-size: 0.88rem }
 .format p { margin: 0 0 0.5rem }
 
 dl { display: grid; grid-template-columns: auto 1fr; align-items: baseline; gap: 0.1rem 1rem; margin: 0 }
 dt { color: var(--press); font-family: ui-monospace, monospace }
 dd { margin: 0; color: var(--muted-foreground) }
-
-textarea { height: 9rem; field-sizing: fixed; font-family: ui-monospace, monospace; font-size: 0.85rem }

@@ -1,5 +1,6 @@
 // The dialog that takes an opponent's counts, pasted or from a file.
 import uploads
+import extra/code_view
 import widgets/dialog
 import ../rules/count_sheet
 import ../state/scouting { Pasted }
@@ -44,16 +45,15 @@ pub view PasteDialog(on.close) {
       <label>
         "Team name" <input maxlength="40" placeholder="Pasted opponent" value={edit @name}/>
       </label>
-      <label>
-        "Counts"
-        <textarea
-          autofocus
-          spellcheck="false"
-          placeholder="from,to,count"
-          value={edit @sheet}
-          on.input={@problem = none}
-        ></textarea>
-      </label>
+      // The field keeps Tab until Escape is pressed, so that Escape mustn't close the dialog.
+      <code_view.CodeField
+        aria-label="Counts"
+        on.keydown.escape.prevent={}
+        autofocus
+        placeholder="from,to,count"
+        value={edit @sheet}
+        on.input={@problem = none}
+      />
       <div class="row">
         <uploads.FileButton
           class="small"

@@ -54,3 +54,11 @@ test "counts can come from a file" {
   tab.type(css("input[type=file]"), "rovers.csv")
   expect tab.value("Counts") == "A3,B2,30"
 }
+
+test "Escape and then Tab leave the counts, with the dialog still open" {
+  tab = open_tab("/")
+  tab.click("Paste counts")
+  tab.paste("Counts", "A3,B2")
+  for key in ["escape", "tab"] { tab.press(key) }
+  expect tab.is_focused("Open a file") and tab.value("Counts") == "A3,B2"
+}
