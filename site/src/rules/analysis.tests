@@ -25,3 +25,14 @@ test "the uncertain share goes by touches, and not by zones" {
   seen = counts_of([("A3", :loss, 30), ("D3", :loss, 30)])
   expect Analysis(simple_team(:rigid), plan_of()).uncertain_share(seen).is_near(1.0 / 3.0, 1e-9)
 }
+
+test "a dangerous space ranks above a busier, harmless one" {
+  seen = counts_of([
+    ("A3", :start, 1_000_000), ("A3", :pass(zone("B1")), 600_000),
+    ("A3", :pass(zone("H3")), 100_000), ("A3", :pass(zone("B5")), 300_000),
+    ("B1", :loss, 1_000_000), ("B5", :loss, 1_000_000), ("H3", :shot, 1_000_000),
+  ])
+  found = Analysis(Opponent(seen, :sharp), plan_of(screen: "B5 B5 B5"))
+  expect found.extra_touches(zone("B1")) > found.extra_touches(zone("H3"))
+  expect found.open_spaces().map(pitch.name) == ["H3", "B1"]
+}

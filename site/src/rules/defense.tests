@@ -59,6 +59,18 @@ test "standing off turns forward passes sideways" {
   expect (odds[1] / odds[0]).is_near(0.72, 1e-3)
 }
 
+test "in the space behind a press, they go forward more and shoot better" {
+  team = Opponent(Counts(), :rigid)
+  (usual, freed) = (Chain(team, plan_of()), Chain(team, plan_of(press: "F3")))
+  odds = [usual, freed].map(chain => {
+    passes = chain.steps[zone("G3")].passes
+    F64(passes[zone("H3")]) / F64(passes[zone("G2")])
+  })
+
+  expect (odds[1] / odds[0]).is_near(1.15, 1e-3)
+  expect (freed.shot_quality[zone("G3")] / usual.shot_quality[zone("G3")]).is_near(1.12, 1e-9)
+}
+
 test "an opponent who reads the defense favors the less guarded option" {
   guarded = plan_of(press: "D3 D3 D3")
   expect is_about(step_from("A3", guarded).passes[zone("D1")], 0.4)

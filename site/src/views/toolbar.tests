@@ -1,4 +1,4 @@
-import test_tabs { open_tab }
+import test_tabs { css, open_tab }
 import ../driver { open_cleared, paint, painted, text_of }
 
 with test_tabs
@@ -45,4 +45,10 @@ test "paint outlasts a reload, and Undo never erases another tab's" {
   expect painted(first, "press") == "A1 A2" and first.is_disabled("Undo")
   first.reload()
   expect painted(first, "press") == "A1 A2"
+}
+
+test "the meter has a part for each tactic, and one for what's left" {
+  tab = open_tab("/")
+  parts = [1, 2, 3, 4].map(part => tab.attribute(css(".bar i:nth-child({part})"), "style") else "")
+  expect parts == [6, 4, 3, 11].map(points => "flex-grow: {points};")
 }
