@@ -50,8 +50,8 @@ h3 {
 .measures dd { margin: 0; font-variant-numeric: tabular-nums }
 
 /* On a wide, short window, the pitch is kept small enough to be seen whole with its tabs. */
-@media (width >= 76rem) {
-  .app { max-width: clamp(76rem, 154dvh + 5rem, 110rem) }
+@media (width >= 80rem) {
+  .app { max-width: clamp(80rem, 154dvh + 5rem, 110rem) }
 }
 
 @media (width < 64rem) {

@@ -58,3 +58,10 @@ test "random use breaks nothing" {
   set_time_limit(3m)
   open_tab("/").run_random_steps(120)
 }
+
+test "a short laptop window has the toolbar on one line, and the plans as a table" {
+  tab = open_tab("/")
+  tab.resize(1280, 650)
+  expect tab.bounding_box(css(".toolbar")).height < 50.0
+  expect tab.bounding_boxes(css("#plans tbody tr:has(.open-plan)")).all(row => row.height < 100.0)
+}

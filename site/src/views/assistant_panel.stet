@@ -32,7 +32,7 @@ pub view AssistantPanel() {
       }
       if assistant.spend.running {
         <button class="ghost icon" aria-label="Stop spending" on.click={assistant.stop()}>
-          <Icon name={icons.square}/>
+          <Icon name={icons.circle_stop}/>
         </button>
       }
     </div>

@@ -46,7 +46,7 @@ pub view WatchButton() {
     }
     <button class="primary" on.click={replay.toggle()}>
       if replay.is_playing {
-        <Icon name={icons.square}/>"Stop"
+        <Icon name={icons.circle_stop}/>"Stop"
       } else {
         <Icon name={icons.play}/>"Watch them play"
       }

@@ -50,6 +50,6 @@ view Legend(map: HeatMap) {
     <span class="key"><i class="hatch"></i>"Uncertain: under {counts.enough_actions} actions"</span>
     <span class="key"><i class="gap"></i>"Exposed by a press"</span>
     <span class="key"><i class="line"></i>"Worst route"</span>
-    <span class="key"><i class="line former"></i>"Worst route, unpainted"</span>
+    <span class="key"><i class="line former"></i>"Before paint"</span>
   </div>
 }

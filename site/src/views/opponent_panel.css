@@ -4,6 +4,6 @@
 input { width: 100% }
 #evidence { margin: 0; color: var(--muted-foreground); font-size: 0.85rem }
 
-@media (width < 76rem) {
+@media (width < 80rem) {
   #opponent { max-width: 30rem; margin-inline: var(--gutter) }
 }

@@ -1,4 +1,4 @@
-.toolbar { display: flex; flex-wrap: wrap; align-items: center; gap: 0.5rem 1.2rem; margin-inline: var(--gutter) 0 }
+.toolbar { display: flex; flex-wrap: wrap; align-items: center; gap: 0.5rem 0.8rem; margin-inline: var(--gutter) 0 }
 .tools, .history { display: flex; gap: 0.3rem }
 
 .tool :global(svg) { color: var(--tactic, inherit) }
@@ -11,7 +11,7 @@
 
 .tool[aria-pressed=true] :global(svg) { color: inherit }
 
-.budget { display: flex; flex: 1; align-items: center; gap: 0.5rem; min-width: 11rem }
+.budget { display: flex; flex: 1; align-items: center; gap: 0.5rem; min-width: 10rem }
 .budget input { width: 4.2rem; min-width: 0 }
 .gauge { display: flex; flex: 1; flex-direction: row-reverse; align-items: center; gap: 0.6rem }
 .gauge span { white-space: nowrap; font-variant-numeric: tabular-nums }
@@ -23,11 +23,11 @@
 #hint { height: 1lh; margin: 0 0 -0.3rem var(--gutter); color: var(--muted-foreground); font-size: 0.85rem }
 #hint.refused { color: var(--threat); font-weight: 600 }
 
-@media (width < 76rem) {
+@media (width < 80rem) {
   #hint { height: 2lh }
 }
 
-@media (width < 56rem) {
+@media (width < 56rem) or (64rem <= width < 80rem) {
   .tools { flex-basis: 100% }
   .tool { flex: 1 }
 }
