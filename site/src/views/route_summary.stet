@@ -1,6 +1,5 @@
 // The most dangerous route, in words.
 import ../rules/figures
-import ../rules/pitch
 import ../state/board
 import ./findings { ZoneChip }
 
@@ -9,7 +8,7 @@ pub view RouteSummary() {
   live former = board.unpainted_route
 
   <section>
-    <h3>"Most dangerous route from {pitch.name(board.ball)}"</h3>
+    <h3 id="route-start">"Most dangerous route from "<ZoneChip zone={board.ball}/></h3>
     if @route.chance == 0.0 {
       <p id="route-odds">"None of their regular passes leads from here to a shot."</p>
     } else {
@@ -20,7 +19,9 @@ pub view RouteSummary() {
       <p id="route-odds">
         "The odds of these very passes and a goal are {figures.one_in(@route.chance)}. "
         if @former.chance > 0.0 {
-          "With nothing painted, it's {@former.stops.map(pitch.name).join(" ")}, at {figures.one_in(@former.chance)}."
+          "With nothing painted, it's"
+          for stop in @former.stops { " "<ZoneChip zone={stop}/> }
+          ", at {figures.one_in(@former.chance)}."
         }
       </p>
     }
