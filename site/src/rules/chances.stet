@@ -6,8 +6,11 @@ pub const certain = 1_000_000
 
 pub type Chance = Int where 0 <= it <= certain
 
-// How likely something is, as against the other things that could happen.
-pub type Weight = Int where 0 <= it <= 1_000_000_000
+// The play in a zone is first shared out in billionths, so that a rare pass isn't rounded away.
+pub const whole_play = 1_000_000_000
+const weight_per_chance = whole_play / certain
+
+pub type Weight = Int where 0 <= it <= whole_play
 
 // A turnover is an interception in any zone, or the ball's loss in this one, here called a tackle.
 pub type Chances {
@@ -25,21 +28,22 @@ pub type Chances {
 pub data Weights { passes: List<Weight>, shot: Weight, interceptions: List<Weight>, tackle: Weight }
   where passes.size == zone_count and interceptions.size == zone_count and tackle > 0
 
-fn Weights.total(self) -> Int { @passes.sum() + @shot + @interceptions.sum() + @tackle }
-
-// Gives each outcome its share of the weight, rounded down. What's left over goes to the tackle.
+// Rounds each weight down to a millionth. The tackle gets what the other 81 lose by that, no more.
 pub fn Chances.new(weights: Weights) -> Chances {
-  spec whole = weights.passes.sum() + weights.shot + weights.interceptions.sum() + weights.tackle
-  claim result.shot == weights.shot * certain / whole
+  // Whoever makes the weights has to prove that no share of the play was lost or counted twice.
+  proved require weights.passes.sum() + weights.shot + weights.interceptions.sum() + weights.tackle
+    == whole_play
+  claim result.shot == weights.shot / 1000
   claim every zone in 0..zone_count {
-    result.passes[zone] == weights.passes[zone] * certain / whole
-      and result.interceptions[zone] == weights.interceptions[zone] * certain / whole
+    result.passes[zone] == weights.passes[zone] / 1000
+      and result.interceptions[zone] == weights.interceptions[zone] / 1000
   }
 
-  total = weights.total()
-  passes = shares(weights.passes, total)
-  shot = weights.shot * certain / total
-  interceptions = shares(weights.interceptions, total)
+  claim 0 <= result.tackle * 1000 - weights.tackle < 81_000
+
+  passes = rounded_down(weights.passes)
+  shot = weights.shot / weight_per_chance
+  interceptions = rounded_down(weights.interceptions)
   Chances {
     passes,
     shot,
@@ -48,20 +52,46 @@ pub fn Chances.new(weights: Weights) -> Chances {
   }
 }
 
-fn shares(weights: [Weight], total: Int) -> List<Chance> {
-  proved require total > 0 and weights.sum() <= total
+fn rounded_down(weights: [Weight]) -> List<Chance> {
   claim result.size == weights.size
-  claim every i in 0..weights.size { result[i] == weights[i] * certain / total }
-  claim result.sum() * total <= weights.sum() * certain
+  claim every i in 0..weights.size { result[i] == weights[i] / 1000 }
+  claim 0 <= weights.sum() - result.sum() * 1000 <= 999 * weights.size
 
   var found = List<Chance>()
   for at, weight in weights {
-    invariant found.sum() * total <= weights[..at].sum() * certain
+    invariant 0 <= weights[..at].sum() - found.sum() * 1000 <= 999 * at
 
-    found.push(weight * certain / total)
+    found.push(weight / weight_per_chance)
   }
 
   found
+}
+
+// A fraction of a weight, to the nearest billionth. Nothing can take more of the play than there
+// is.
+pub fn part_of(whole: Weight, share: F64) -> Weight {
+  claim result <= whole
+
+  (F64(whole) * share).round().to_int(low: 0, high: whole) else panic("a share isn't from 0 to 1")
+}
+
+// Divides a weight in proportion to some appeals, of which one at least is above zero. It's the
+// running total that's rounded, so the errors don't add up.
+pub fn divide_among(whole: Weight, appeals: [F64]) -> List<Weight> {
+  proved require appeals.size > 0
+  claim result.size == appeals.size and result.sum() == whole
+
+  total = appeals.sum()
+  var parts = List<Weight>(), given = 0, so_far = 0.0
+  for appeal in appeals[..appeals.size - 1] {
+    so_far += appeal
+    due = part_of(whole, so_far / total)
+    parts.push(due - given)
+    given = due
+  }
+
+  parts.push(whole - given)
+  parts
 }
 
 pub fn Chances.pass(self) -> Int { @passes.sum() }

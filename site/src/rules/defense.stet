@@ -1,10 +1,10 @@
 // How a plan changes what the opponent does. This builds the Markov chain, whose states are the
 // zones, and in which a shot or a turnover ends the possession.
-import ./chances { Chances, Weight, Weights }
+import ./chances { Chances, Weight, Weights, divide_among, part_of, whole_play }
 import ./opponent { Opponent }
 import ./pitch { Zone }
 import ./plan { Plan, Tactic }
-import ./style { Habit, scaled_to }
+import ./style { Habit }
 
 // Each of these is the effect of one point of effort.
 const press_wins_at_their_end = 0.14
@@ -96,21 +96,20 @@ fn pressure_on_ball(stood_off: Int, exposed: Int) -> Pressure {
   }
 }
 
+// Floats say how large a part each outcome takes, but the parts are whole numbers. That lets the
+// prover see that they make up the whole play, which Chances requires.
 fn weigh_options(habit: Habit, from: Zone, covers: [Cover]) -> Weights {
   here = covers[from]
-  tackle = here.press_wins + (1.0 - here.press_wins) * habit.loss * here.on_ball.losses
+  lost = here.press_wins + (1.0 - here.press_wins) * habit.loss * here.on_ball.losses
+  tackle = max(part_of(whole_play, lost), 1)
+  kept = whole_play - tackle
 
   // Whenever they keep the ball, they shoot as often as they always do, and otherwise pass.
-  shot = (1.0 - tackle) * habit.shot / (habit.shot + habit.passes.sum())
+  shot = part_of(kept, habit.shot / (habit.shot + habit.passes.sum()))
   appeals = pitch.zones.map(to => habit.passes[to] * pass_appeal(from, to, covers))
-  var passes = scaled_to(1.0 - tackle - shot, appeals)
+  var passes = divide_among(kept - shot, appeals)
   interceptions = intercept(edit passes, from, covers)
-  Weights {
-    passes: passes.map(weight),
-    shot: weight(shot),
-    interceptions: interceptions.map(weight),
-    tackle: max(weight(tackle), 1),
-  }
+  Weights { passes, shot, interceptions, tackle }
 }
 
 fn pass_appeal(from: Zone, to: Zone, covers: [Cover]) -> F64 {
@@ -121,16 +120,22 @@ fn pass_appeal(from: Zone, to: Zone, covers: [Cover]) -> F64 {
 }
 
 // Runs each pass by the screens on its way, and returns how much is cut out in each zone.
-fn intercept(edit passes: List<F64>, from: Zone, covers: [Cover]) -> List<F64> {
-  var cut_out = List.filled(pitch.zone_count, 0.0)
+fn intercept(edit passes: List<Weight>, from: Zone, covers: [Cover]) -> List<Weight> {
+  proved require passes.size == pitch.zone_count and passes.sum() <= whole_play
+  claim passes.size == pitch.zone_count and result.size == pitch.zone_count
+  claim passes.sum() + result.sum() == old passes.sum()
+
+  // A screen never completes a pass that wasn't played.
+  claim every to: Zone { passes[to] <= old passes[to] }
+
+  var cut_out: List<Weight> = List.filled(pitch.zone_count, 0)
   for to in pitch.zones {
     for zone in pitch.between(from, to) + [to] {
-      cut_out[zone] += passes[to] * (1.0 - covers[zone].lets_by)
-      passes[to] *= covers[zone].lets_by
+      gets_by = part_of(passes[to], covers[zone].lets_by)
+      cut_out[zone] += passes[to] - gets_by
+      passes[to] = gets_by
     }
   }
 
   cut_out
 }
-
-fn weight(share: F64) -> Weight { (share * 1e9).round().to_int_clamped(0, 1_000_000_000) }
