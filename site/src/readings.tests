@@ -98,3 +98,22 @@ test "a team that never gets forward has no route" {
   expect text_of(tab, "#route-odds") == "None of their regular passes leads from here to a shot."
   expect tab.count(css("#route path")) == 0
 }
+
+// A press in G3 leaves H3 open. They lose the ball there 0.4 × 0.78 of the time, and so shoot 68.8%
+// of the time, and score 1.12 times as often. That's 1.284 times the goals.
+test "every row of the table is measured against nothing painted, whichever plan is open" {
+  tab = open_worked_case()
+  for name in ["High press", "Low block"] { tab.click("Delete {name}") }
+  tab.click("New plan")
+  paint(tab, "Press", "G3")
+  tab.click("New plan")
+  for name in ["My plan", "New plan", "New plan 2"] {
+    tab.click("Open {name}")
+    expect tab.texts(css("#plans tbody tr:has(.open-plan)")) == [
+      "My plan 7 of 24 30% 2.77 14.0 76.1",
+      "New plan 1 of 24 −28% 5.09 20.6 70.0",
+      "New plan 2 0 of 24 0% 3.96 18.0 70.0",
+    ]
+    expect text_of(tab, "#plans .worse") == "−28%"
+  }
+}

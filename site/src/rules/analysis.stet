@@ -1,4 +1,5 @@
 // What a plan changes: its forecast, beside that of the same opponent with nothing painted.
+import ./comparison { outcome_against, relative_change }
 import ./counts { Counts }
 import ./defense { Chain }
 import ./forecast { Forecast }
@@ -12,6 +13,12 @@ const least_visible_touches = 0.0005
 pub type Analysis { pub readonly planned: Forecast, pub readonly unpainted: Forecast }
 
 pub fn Analysis.new(team: Opponent, plan: Plan) -> Analysis {
+  claim identical(result.planned, Forecast(Chain(team, plan)))
+  claim identical(result.unpainted, Forecast(Chain(team, Plan(0))))
+  // The table works out less than this does, but the two never disagree about a plan.
+  claim identical(result.planned.outcome, outcome_against(team, plan))
+  claim identical(result.unpainted.outcome, outcome_against(team, Plan(0)))
+
   Analysis { planned: Forecast(Chain(team, plan)), unpainted: Forecast(Chain(team, Plan(0))) }
 }
 
@@ -50,8 +57,4 @@ fn top_three(zones: [Zone], score: fn(Zone) -> F64) -> List<Zone> {
   var ranked = zones.sorted_by(zone => -score(zone))
   ranked.truncate(3)
   ranked
-}
-
-pub fn relative_change(before: F64, after: F64) -> F64 {
-  if before == 0.0 { 0.0 } else { after / before - 1.0 }
 }

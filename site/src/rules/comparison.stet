@@ -5,20 +5,41 @@ import ./opponent { Opponent }
 import ./plan { Plan }
 import ./playbook { Entry }
 
-pub data Trial { entry: Entry, outcome: Outcome }
+// `prevented` is the share of the unpainted goals that the plan stops. It's below zero if it adds
+// more.
+pub data Trial { entry: Entry, outcome: Outcome, prevented: F64 }
 pub type Comparison { pub readonly unpainted: Outcome, pub readonly trials: List<Trial> }
 
 // No result is kept with a plan, so none can be left over from another opponent.
 pub fn Comparison.new(team: Opponent, entries: [Entry]) -> Comparison {
+  spec baseline = outcome_against(team, Plan(0))
+  claim identical(result.unpainted, baseline)
   claim result.trials.size == entries.size
   claim every i, trial in result.trials {
     trial.entry == entries[i] and identical(trial.outcome, outcome_against(team, entries[i].plan))
   }
 
-  trials = entries.map(entry => Trial { entry, outcome: outcome_against(team, entry.plan) })
-  Comparison { unpainted: outcome_against(team, Plan(0)), trials }
+  claim every trial in result.trials {
+    identical(trial.prevented, -relative_change(baseline.goal, trial.outcome.goal))
+  }
+
+  unpainted = outcome_against(team, Plan(0))
+  trials = entries.map(entry => {
+    outcome = outcome_against(team, entry.plan)
+    Trial { entry, outcome, prevented: -relative_change(unpainted.goal, outcome.goal) }
+  })
+
+  Comparison { unpainted, trials }
 }
 
 pub fn outcome_against(team: Opponent, plan: Plan) -> Outcome {
   forecast.outcome_of(Chain(team, plan))
+}
+
+pub fn relative_change(before: F64, after: F64) -> F64 {
+  // A plan never gets credit for danger that it added, or blame for danger that it stopped.
+  claim if 0.0 < before <= 1.0 and before <= after <= 1.0 { result >= 0.0 }
+  claim if 0.0 <= after <= before <= 1.0 { -1.0 <= result <= 0.0 }
+
+  if before == 0.0 { 0.0 } else { after / before - 1.0 }
 }

@@ -28,6 +28,7 @@ fn cost(effort: Effort?) -> Int { effort?.points else 0 }
 
 pub fn Plan.new(budget: Budget) -> Plan {
   claim result.budget == budget and result.spent() == 0
+  claim every effort in result.efforts { effort is none }
 
   Plan { budget, efforts: List.filled(zone_count, none) }
 }

@@ -2,7 +2,6 @@
 import fields
 import icons { Icon }
 import extra/data_table
-import ../rules/analysis
 import ../rules/comparison { Comparison }
 import ../rules/figures
 import ../state/plans
@@ -29,7 +28,7 @@ fn rows_of(compared: Comparison) -> List<Row> {
       position,
       name: trial.entry.name,
       effort: trial.entry.plan.spent(),
-      prevented: -analysis.relative_change(compared.unpainted.goal, trial.outcome.goal),
+      prevented: trial.prevented,
       goals: trial.outcome.goal,
       shots: trial.outcome.shot,
       high_wins: trial.outcome.won_in_their_half,
