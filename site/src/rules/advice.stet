@@ -3,7 +3,7 @@
 import ./comparison { outcome_against }
 import ./opponent { Opponent }
 import ./pitch { Zone }
-import ./plan { Plan, Tactic }
+import ./plan { Plan, Tactic, max_points }
 
 pub table Aim  | label: Str {
   concede_less | "Concede less"
@@ -14,6 +14,12 @@ pub data Dab { zone: Zone, tactic: Tactic }
 
 // Returns none if there's no effort left, or if no point would help.
 pub fn best_dab(team: Opponent, plan: Plan, aim: Aim) -> Dab? {
+  // So painting it spends one point of the budget, and changes none of the analyst's own paint.
+  claim if result is some(dab) {
+    plan.left() > 0
+      and (plan.efforts[dab.zone] is none or 1 <= plan.points(dab.zone, dab.tactic) <= 2)
+  }
+
   var best: Dab? = none, best_score = score(team, plan, aim)
   for dab in open_dabs(plan) {
     var tried = copy plan
@@ -29,7 +35,7 @@ pub fn best_dab(team: Opponent, plan: Plan, aim: Aim) -> Dab? {
 fn open_dabs(plan: Plan) -> List<Dab> {
   if plan.left() == 0 { return [] }
   dabs = pitch.zones.flat_map(zone => Tactic.all.map(tactic => Dab { zone, tactic }))
-  dabs.filter(dab => plan.points_in(dab.zone) == plan.points(dab.zone, dab.tactic))
+  dabs.filter(dab => plan.points_in(dab.zone) == plan.points(dab.zone, dab.tactic) < max_points)
 }
 
 fn score(team: Opponent, plan: Plan, aim: Aim) -> F64 {

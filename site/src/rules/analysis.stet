@@ -15,6 +15,7 @@ pub type Analysis { pub readonly planned: Forecast, pub readonly unpainted: Fore
 pub fn Analysis.new(team: Opponent, plan: Plan) -> Analysis {
   claim identical(result.planned, Forecast(Chain(team, plan)))
   claim identical(result.unpainted, Forecast(Chain(team, Plan(0))))
+
   // The table works out less than this does, but the two never disagree about a plan.
   claim identical(result.planned.outcome, outcome_against(team, plan))
   claim identical(result.unpainted.outcome, outcome_against(team, Plan(0)))

@@ -28,6 +28,10 @@ pub fn ZoneCounts.count_of(self, event: Event) -> u32 {
 }
 
 pub fn Counts.new() -> Counts {
+  claim every zone: Zone {
+    every event: Event { result.zones[zone].count_of(event) == 0 }
+  }
+
   nothing = ZoneCounts { passes: [0; zone_count], shots: 0, losses: 0, starts: 0 }
   Counts { zones: List.filled(zone_count, nothing) }
 }

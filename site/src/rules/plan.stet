@@ -24,7 +24,12 @@ pub type Plan { pub readonly budget: Budget, pub readonly efforts: List<Effort?>
 
 pub Plan is Json
 
-fn cost(effort: Effort?) -> Int { effort?.points else 0 }
+// The other claims count effort by this, so a slip here would fool them all.
+fn cost(effort: Effort?) -> Int {
+  claim if effort is some(painted) { result == painted.points } else { result == 0 }
+
+  effort?.points else 0
+}
 
 pub fn Plan.new(budget: Budget) -> Plan {
   claim result.budget == budget and result.spent() == 0
@@ -34,12 +39,20 @@ pub fn Plan.new(budget: Budget) -> Plan {
 }
 
 pub fn Plan.spent(self) -> Int { @efforts.sum(cost) }
-pub fn Plan.left(self) -> Int { @budget - @spent() }
+
+pub fn Plan.left(self) -> Int {
+  claim result + @efforts.sum(cost) == @budget and 0 <= result <= @budget
+
+  @budget - @spent()
+}
+
 pub fn Plan.spent_on(self, tactic: Tactic) -> Int { pitch.zones.sum(zone => @points(zone, tactic)) }
 pub fn Plan.points_in(self, zone: Zone) -> Int { cost(@efforts[zone]) }
 
 // The points that a zone has of one tactic, which is 0 if it's painted with another.
 pub fn Plan.points(self, zone: Zone, tactic: Tactic) -> Int {
+  claim result == if @efforts[zone]?.tactic == tactic { @points_in(zone) } else { 0 }
+
   if @efforts[zone] is some(effort) and effort.tactic == tactic { effort.points } else { 0 }
 }
 
@@ -53,6 +66,8 @@ pub fn Plan.paint(edit self, zone: Zone, tactic: Tactic) -> Painting {
     @points(zone, tactic) == if is_switch { had } else { had + 1 }
   }
 
+  claim (result == :zone_is_full) == (had == 3 and not is_switch)
+  claim @left() == old @left() - if result == :painted and not is_switch { 1 } else { 0 }
   claim if result != :painted { identical(self, old self) }
   claim @budget == old @budget
   claim every other: Zone { other == zone or @efforts[other] == old @efforts[other] }
@@ -72,6 +87,8 @@ pub fn Plan.paint(edit self, zone: Zone, tactic: Tactic) -> Painting {
 pub fn Plan.erase(edit self, zone: Zone) {
   claim cost(@efforts[zone]) == max(cost(old @efforts[zone]) - 1, 0)
   claim @left() == old @left() + min(cost(old @efforts[zone]), 1)
+  claim if @efforts[zone] is some(kept) { kept.tactic == old @efforts[zone]?.tactic }
+  claim @budget == old @budget
   claim every other: Zone { other == zone or @efforts[other] == old @efforts[other] }
 
   effort = @efforts[zone] else return
