@@ -1,5 +1,6 @@
 import test_tabs { BrowserTab, css, open_tab, wait }
-import ../driver { text_of }
+import ../driver { open_cleared, paint, painted, paste_counts, text_of, zone }
+import ../rules/pitch
 
 with test_tabs
 
@@ -51,4 +52,62 @@ test "Undo stops it, and takes back what it has spent" {
   tab.click("Undo")
   wait(1s)
   expect text_of(tab, "#effort-left") == "3 left of"
+}
+
+// They only ever shoot from H3, and lose the ball at once everywhere else. A press there exposes
+// nothing, so once it's full, no point can stop a goal.
+fn open_with_one_zone_to_guard() -> BrowserTab {
+  tab = open_cleared()
+  losses = pitch.zones.map(at => "{pitch.name(at)},lost,4000000000\n").join("")
+  paste_counts(tab, "{losses}start,H3,4000000000\nH3,shot,4000000000")
+  tab
+}
+
+test "it says when no point would help, and leaves the rest unspent, until anything changes" {
+  set_time_limit(2m)
+  message = "No single point would help any more."
+  tab = open_with_one_zone_to_guard()
+  tab.click("Concede less")
+  expect not tab.is_visible(message)
+  wait(1s)
+  expect tab.is_visible(message) and tab.is_enabled("Concede less")
+  expect painted(tab, "press") == "H3 H3 H3" and text_of(tab, "#effort-left") == "21 left of"
+
+  // Asked again, it gives up at once.
+  tab.click("Concede less")
+  expect tab.is_visible(message) and text_of(tab, "#effort-left") == "21 left of"
+  match each("paint", "opponent", "plan") {
+    "paint" => paint(tab, "Erase", "H3")
+    "opponent" => tab.click("Never")
+    else => tab.click("Open Low block")
+  }
+
+  expect not tab.is_visible(message)
+}
+
+test "it doesn't say so when it has only run out of budget" {
+  tab = open_with_one_zone_to_guard()
+  tab.type("Budget", "3")
+  tab.press("enter")
+  tab.click("Concede less")
+  wait(1s)
+  expect text_of(tab, "#assistant h3") == "The budget is spent"
+  expect tab.count(css("#assistant [role=status]")) == 0
+}
+
+test "the assistant, a stroke and another tab all spend the one budget" {
+  set_time_limit(2m)
+  (first, second) = (open_with_three_left(), open_tab("/"))
+  second.point_at(zone("A5"), 20.0, 20.0)
+  second.pointer_down()
+  first.click("Concede less")
+  second.point_at(zone("H5"), 20.0, 20.0)
+  second.pointer_up()
+  wait(1s)
+
+  // The stroke got the first point and the last, and the assistant the one between.
+  for tab in [first, second] {
+    expect text_of(tab, "#effort-left") == "0 left of" and tab.count(css(".marks svg")) == 16
+    expect tab.count(css(".zone:nth-child(n + 33) .marks")) == 2
+  }
 }
