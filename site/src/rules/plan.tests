@@ -32,3 +32,17 @@ test "a saved plan that was edited to be over its budget isn't read" {
   expect json.try_decode<Plan>(saved.replace(`"budget":2`, `"budget":1`)) is none
   expect json.try_decode<Plan>(`{"budget":2,"efforts":[]}`) is none
 }
+
+test "nor is one with points or a budget that couldn't have been painted" {
+  var plan = Plan(9)
+  _ = plan.paint(5, :press)
+  saved = json.encode(plan)
+  expect json.try_decode<Plan>(saved.replace(`"points":1`, `"points":3`)) is not none
+  for points in ["4", "0", "-1", "1.5"] {
+    expect json.try_decode<Plan>(saved.replace(`"points":1`, "\"points\":{points}")) is none
+  }
+
+  for budget in ["121", "8.5"] {
+    expect json.try_decode<Plan>(saved.replace(`"budget":9`, "\"budget\":{budget}")) is none
+  }
+}

@@ -43,6 +43,7 @@ pub fn Playbook.set_plan(edit self, take changed: Plan) {
 
 pub fn Playbook.turn_to(edit self, position: Int) {
   claim @entries == old @entries
+  claim @open_at == if 0 <= position < @entries.size { position } else { old @open_at }
 
   if 0 <= position < @entries.size { @open_at = position }
 }

@@ -1,4 +1,5 @@
 import test_tabs { BrowserTab, css, open_tab }
+import ../driver { paste_counts, text_of }
 
 with test_tabs
 
@@ -29,4 +30,28 @@ test "any change of opponent moves every plan, and the table agrees with the boa
     tab.click("Open {name}")
     expect after[i] != before[i] and after[i] == tab.texts(css("#outcome strong"))[0]
   }
+}
+
+test "a pasted opponent is the one that the table names and uses, and reads the defense as set" {
+  tab = open_tab("/")
+  made_up = goals_in_table(tab)
+  paste_counts(tab, "A3,D3,40\nD3,G3,40")
+  expect text_of(tab, "#plans hgroup p")
+    == "Each is up against Pasted opponent, for 100 possessions."
+  reading_readily = goals_in_table(tab)
+  tab.click("Never")
+  after = goals_in_table(tab)
+  for i, name in ["My plan", "High press", "Low block"] {
+    tab.click("Open {name}")
+    expect after[i] != made_up[i] and after[i] != reading_readily[i]
+    expect after[i] == tab.texts(css("#outcome strong"))[0]
+  }
+}
+
+test "an opponent that's chosen in another tab is the one for every plan here too" {
+  (here, other) = (open_tab("/"), open_tab("/"))
+  before = goals_in_table(here)
+  other.type("Opponent", "Atlético Paciente")
+  expect goals_in_table(here) == goals_in_table(other) and goals_in_table(here) != before
+  expect text_of(here, "#outcome dd") == text_of(other, "#outcome dd")
 }

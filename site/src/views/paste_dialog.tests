@@ -62,3 +62,21 @@ test "Escape and then Tab leave the counts, with the dialog still open" {
   for key in ["escape", "tab"] { tab.press(key) }
   expect tab.is_focused("Open a file") and tab.value("Counts") == "A3,B2"
 }
+
+test "new counts replace the earlier ones, after a warning, and don't add to them" {
+  tab = open_tab("/")
+  paste_counts(tab, "A3,B2,30")
+  tab.click("Paste counts")
+  expect tab.is_visible("These will replace the counts of Pasted opponent.")
+  tab.type("Counts", "A3,B2,7")
+  tab.click("Use these counts")
+  expect text_of(tab, "#evidence").starts_with("7 actions recorded. 40 zones are uncertain")
+}
+
+test "a file that isn't text is refused" {
+  tab = open_tab("/")
+  tab.add_file("rovers.csv", "text/csv", [0xff, 0xfe, 0x41, 0x00])
+  tab.click("Paste counts")
+  tab.type(css("input[type=file]"), "rovers.csv")
+  expect tab.is_visible("That file isn't UTF-8 text.") and tab.value("Counts") == ""
+}

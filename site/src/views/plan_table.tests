@@ -61,3 +61,36 @@ test "the toast brings a deleted plan back once, and keeps what was painted sinc
   tab.click("Open My plan")
   expect painted(tab, "press").starts_with("A1 ")
 }
+
+fn efforts(tab: BrowserTab) -> List<Text> { tab.texts(css("#plans tbody tr > :nth-child(2)")) }
+
+test "each plan has its own budget, which a new plan takes from the open one, and Clear keeps" {
+  budget = each("13", "120")
+  tab = open_tab("/")
+  tab.type("Budget", budget)
+  tab.click("Copy this plan")
+  tab.click("Clear")
+  tab.click("New plan")
+  tab.reload()
+  expect efforts(tab)
+    == ["13 of {budget}", "24 of 24", "24 of 24", "0 of {budget}", "0 of {budget}"]
+}
+
+test "each row draws its own plan" {
+  tab = open_tab("/")
+  coats = ["My plan", "High press", "Low block"].map(name => {
+    ["press", "screen", "stand_off"].map(
+      tactic => tab.count(css("[aria-label='Open {name}'] [data-tactic={tactic}]"))
+    )
+  })
+
+  expect coats == [[2, 2, 2], [2, 2, 0], [0, 2, 3]]
+}
+
+test "a plan that's brought back has its own paint" {
+  tab = open_tab("/")
+  tab.click("Delete Low block")
+  tab.click("Bring it back")
+  expect tab.value("Plan name") == "Low block" and efforts(tab)[2] == "24 of 24"
+  expect painted(tab, "screen") == "F1 F2 F2 F3 F3 F4 F4 F5"
+}

@@ -52,3 +52,24 @@ test "the meter has a part for each tactic, and one for what's left" {
   parts = [1, 2, 3, 4].map(part => tab.attribute(css(".bar i:nth-child({part})"), "style") else "")
   expect parts == [6, 4, 3, 11].map(points => "flex-grow: {points};")
 }
+
+test "a budget of 0 is allowed, and then nothing can be painted" {
+  tab = open_cleared()
+  tab.type("Budget", "0")
+  paint(tab, "Screen", "C3")
+  expect tab.value("Budget") == "0" and painted(tab, "screen") == ""
+}
+
+test "Undo takes a budget back with its paint, and leaves the opponent" {
+  tab = open_tab("/")
+  tab.click("Clear")
+  tab.type("Budget", "2")
+  tab.press("enter")
+  tab.type("Opponent", "Northgate Athletic")
+  for (left, budget) in [("24", "24"), ("11", "24")] {
+    tab.click("Undo")
+    expect text_of(tab, "#effort-left") == "{left} left of" and tab.value("Budget") == budget
+  }
+
+  expect tab.is_disabled("Undo") and text_of(tab, "#opponent h2") == "Northgate Athletic"
+}
