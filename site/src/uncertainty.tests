@@ -89,3 +89,13 @@ test "the marks follow the opponent" {
   expect text_of(tab, "#zone-card .zone-chip") == "A3"
   expect not tab.name_of(zone("A3")).contains("uncertain")
 }
+
+test "the count of uncertain zones is exact, down to the last one" {
+  tab = open_cleared()
+  (losses_in_h5, summary) = each((29, "1 zone is uncertain, with"), (30, "No zone is uncertain."))
+  rows = pitch.zones[..39].map(at => "{pitch.name(at)},lost,30\n").join("")
+  paste_counts(tab, "{rows}H5,lost,{losses_in_h5}")
+  expect text_of(tab, "#evidence").contains(" actions recorded. {summary}")
+  expect tab.has_text(css("#evidence"), "No shots were given")
+  expect not tab.has_text(css("#evidence"), "No turnovers were given")
+}

@@ -36,3 +36,25 @@ test "a dangerous space ranks above a busier, harmless one" {
   expect found.extra_touches(zone("B1")) > found.extra_touches(zone("H3"))
   expect found.open_spaces().map(pitch.name) == ["H3", "B1"]
 }
+
+// By hand: the press leaves 0.86 touches in each of D1 and D3, beside the one in A3.
+test "the uncertain share is of the touches that they get against this plan" {
+  seen = counts_of([("A3", :loss, 30), ("D3", :loss, 30)])
+  share = Analysis(simple_team(:rigid), plan_of(press: "A3")).uncertain_share(seen)
+  expect share.is_near(0.86 / 2.72, 1e-5)
+}
+
+// Guarding D3 makes it 0.835 times as appealing, so a rare pass to B1 is played 1.197 times as
+// often.
+test "a space is open once it gains enough touches to show" {
+  (rare, is_open) = each((2_400, false), (2_700, true))
+  seen = counts_of([
+    ("A3", :start, 1_000_000),
+    ("A3", :pass(zone("B1")), u32(rare)),
+    ("A3", :pass(zone("D3")), u32(1_000_000 - rare)),
+    ("B1", :loss, 1_000_000),
+    ("D3", :shot, 1_000_000),
+  ])
+  found = Analysis(Opponent(seen, :sharp), plan_of(stand_off: "D3 D3 D3"))
+  expect found.open_spaces() == if is_open { [zone("B1")] } else { [] }
+}

@@ -48,3 +48,7 @@ test "any text is read or explained" (text: Text) {
     return
   }
 }
+
+test "a turnover has three names, and a spreadsheet's byte order mark is ignored" {
+  expect parse("\u{feff}G3,{each("lost", "Loss", "TURNOVER")},9") == counts_of([("G3", :loss, 9)])
+}

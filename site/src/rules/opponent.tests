@@ -32,3 +32,14 @@ test "a habit's shares add up to one, whatever was recorded" (rows: [(Zone, coun
     expect (habit.passes.sum() + habit.shot + habit.loss).is_near(1.0, 1e-9) and habit.loss > 0.0
   }
 }
+
+test "shots and losses are each assumed only if the whole record has none" {
+  typical = style.typical.habit(zone("G3"))
+  only_shots = counts_of([("G3", :pass(zone("H3")), 90), ("H3", :shot, 1)])
+  habit = Opponent(only_shots, :sharp).habits[zone("G3")]
+  expect habit.shot < typical.shot / 10.0 and habit.loss > typical.loss
+
+  only_losses = counts_of([("G3", :pass(zone("H3")), 90), ("H3", :loss, 1)])
+  other = Opponent(only_losses, :sharp).habits[zone("G3")]
+  expect other.loss < typical.loss / 10.0 and other.shot > typical.shot
+}

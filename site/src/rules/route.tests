@@ -63,3 +63,12 @@ test "no route is likelier to score than the one that's found" (
   expect stops[0] == start and (along_stops / chance).is_near(1.0, 1e-9)
   expect (best_chances(team, chain)[start] / chance).is_near(1.0, 1e-9)
 }
+
+test "a pass stays regular however much the plan puts them off it" {
+  var team = simple_team(:ruthless)
+  team.habits[zone("H3")] = team.habits[zone("D3")]
+  team.habits[zone("A3")].passes[zone("H3")] = 0.02
+  chain = Chain(team, plan_of(screen: "H3 H3 H3"))
+  expect chain.steps[zone("A3")].passes[zone("H3")] < 20_000
+  expect most_dangerous(team, chain, zone("A3")).stops.map(pitch.name) == ["A3", "H3"]
+}
