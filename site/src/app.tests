@@ -65,3 +65,13 @@ test "a short laptop window has the toolbar on one line, and the plans as a tabl
   expect tab.bounding_box(css(".toolbar")).height < 50.0
   expect tab.bounding_boxes(css("#plans tbody tr:has(.open-plan)")).all(row => row.height < 100.0)
 }
+
+test "each number key picks its own tool" {
+  tab = open_tab("/")
+  for (key, tool) in [
+    ("5", "Inspect"), ("4", "Erase"), ("3", "Stand off"), ("2", "Screen"), ("1", "Press"),
+  ] {
+    tab.press(key)
+    expect tab.texts(css(".tool[aria-pressed=true]")) == [tool]
+  }
+}

@@ -79,8 +79,14 @@ test "a zone's card, its passes and its own route" {
   expect text_of(tab, "#zone-card dd") == "6.61% → 3.88% | 1,000,000"
   expect tab.count(css("#fan path")) == 1 and tab.attribute(css("#fan path"), "data-to") == "H3"
   expect text_of(tab, "#route-stops") == "D1 › H3 › shot"
+  expect text_of(tab, "#route-odds")
+    .ends_with("1 in 26. With nothing painted, it's D1 H3, at 1 in 15.")
   tab.hover(zone("H3"))
   expect text_of(tab, "#next-action li") == "Pass 0% | Shot 64% | Turnover 36%"
+  bar = ["pass", "shot", "turnover"].map(
+    part => tab.attribute(css(".next-bar .{part}"), "style") else ""
+  )
+  expect bar == [0, 64, 36].map(percent => "flex-grow: {percent};")
   tab.hover(zone("B5"))
   expect text_of(tab, "#zone-actions") == "0, so uncertain"
 }
@@ -115,5 +121,18 @@ test "every row of the table is measured against nothing painted, whichever plan
       "New plan 2 0 of 24 0% 3.96 18.0 70.0",
     ]
     expect text_of(tab, "#plans .worse") == "−28%"
+  }
+}
+
+test "each tab's small map is the one that it opens" {
+  tab = open_worked_case()
+  in_d3 = ".heat rect:nth-child(20)"
+  small = [1, 2, 3, 4].map(
+    place => tab.attribute(css(".map-tabs [role=tab]:nth-of-type({place}) {in_d3}"), "fill")
+  )
+  for i, map in ["Danger", "Prevented", "Ball wins", "Open space"] {
+    tab.click(role(:tab, map))
+    expect tab.attribute(css(".pitch {in_d3}"), "fill") == small[i]
+      and small.count(fill => fill == small[i]) == 1
   }
 }

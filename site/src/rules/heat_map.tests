@@ -1,4 +1,7 @@
 import ./fixtures { plan_of, simple_team, zone }
+import ./made_up
+import ./opponent { Opponent }
+import ./playbook { Playbook }
 
 // By hand: a press in A3 leaves 0.86 of every possession, and changes nothing after that.
 test "each map shows its own figure" {
@@ -14,4 +17,27 @@ test "each map shows its own figure" {
 test "a shade is in proportion to its legend" {
   found = Analysis(simple_team(:rigid), plan_of(press: "A3"))
   expect HeatMap.prevented.cell(found, zone("A3")).shade.is_near(-14.0 / 60.0, 1e-4)
+}
+
+// The legend's ends are typed in, apart from the scales. So this reads a cell's figure, finds it on
+// the legend, and expects the shade that's there.
+test "every cell has the shade that its figure has on the legend" {
+  map = each(HeatMap.danger, HeatMap.prevented, HeatMap.wins, HeatMap.space)
+  team = Opponent(made_up.scout(:wingers, 6), :sharp)
+  (low, high) = (number_in(map.low), number_in(map.high))
+  for cell in map.cells(Analysis(team, Playbook.starter().open().plan)) {
+    figure = number_in(cell.figure).clamp(low, high)
+    position = if map == :danger {
+      (figure / low).ln() / (high / low).ln()
+    } else {
+      (figure - low) / (high - low)
+    }
+
+    // A figure is rounded, which matters most at the foot of the log scale.
+    expect cell.shade.is_near(map.shade_along(position), 0.025)
+  }
+}
+
+fn number_in(figure: Str) -> F64 {
+  figure.replace("−", "-").replace("%", "").to_float() else panic("that's no number")
 }

@@ -1,5 +1,5 @@
-import test_tabs { css, open_tab, wait }
-import ../driver { paste_counts, text_of }
+import test_tabs { BrowserTab, css, open_tab, wait }
+import ../driver { open_cleared, paint, paste_counts, text_of }
 
 with test_tabs
 
@@ -25,4 +25,25 @@ test "a team that always loses the ball is tallied as that" {
   counts = tab.texts(css("#tally b"))
   expect counts[0] != "0" and counts[1..] == ["0", "0"]
   expect tab.count(css(".ripple.won")) == tab.count(css(".ripple")) > 0
+}
+
+// Won, missed and scored, after they've been watched for a while.
+fn tally_after(tab: BrowserTab, time: Duration) -> List<Int> {
+  wait(time)
+  tab.texts(css("#tally b")).map(count => count.to_int() else panic("that's no number"))
+}
+
+// They shoot at once from H3, where 22% go in. Three points of press there win 12% of the balls.
+test "the balls meet the plan on the board, and the tally starts over with another opponent" {
+  set_time_limit(2m)
+  tab = open_cleared()
+  paste_counts(tab, "start,H3,1000000\nH3,shot,1000000\nA1,lost,1")
+  tab.set_frame_rate(10)
+  tab.press("w")
+  unpainted = tally_after(tab, 8s)
+  expect unpainted[0] == 0 and unpainted[1] > unpainted[2] > 0
+  paint(tab, "Press", "H3 H3 H3")
+  expect tally_after(tab, 8s)[0] > 0
+  tab.click("Never")
+  expect text_of(tab, "#tally") == "0 won · 0 missed · 0 scored"
 }
