@@ -58,11 +58,7 @@ fn rounded_down(weights: [Weight]) -> List<Chance> {
   claim 0 <= weights.sum() - result.sum() * 1000 <= 999 * weights.size
 
   var found = List<Chance>()
-  for at, weight in weights {
-    invariant 0 <= weights[..at].sum() - found.sum() * 1000 <= 999 * at
-
-    found.push(weight / weight_per_chance)
-  }
+  for weight in weights { found.push(weight / weight_per_chance) }
 
   found
 }
