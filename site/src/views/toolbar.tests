@@ -1,5 +1,5 @@
 import test_tabs { css, open_tab }
-import ../driver { open_cleared, paint, painted, text_of }
+import ../driver { open_cleared, paint, painted, text_of, zone }
 
 with test_tabs
 
@@ -72,4 +72,21 @@ test "Undo takes a budget back with its paint, and leaves the opponent" {
   }
 
   expect tab.is_disabled("Undo") and text_of(tab, "#opponent h2") == "Northgate Athletic"
+}
+
+test "a budget that has just been typed holds for a finger's stroke" {
+  tab = open_cleared()
+  tab.type("Budget", "3")
+  tab.finger_down(zone("A1"), 20.0, 20.0)
+  tab.finger_move(zone("H1"), 20.0, 20.0)
+  tab.finger_up()
+  expect painted(tab, "press") == "A1 B1 C1" and text_of(tab, "#effort-left") == "0 left of"
+}
+
+test "a budget that has just been raised pays for the very next click" {
+  tab = open_tab("/")
+  tab.click("Open High press")
+  tab.type("Budget", "30")
+  tab.click(zone("H5"))
+  expect text_of(tab, "#effort-left") == "5 left of"
 }
