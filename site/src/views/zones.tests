@@ -94,3 +94,49 @@ test "the keyboard moves over the pitch, paints and erases" {
   expect painted(tab, "press") == "B2 B2" and tab.is_focused(zone("B4"))
   expect tab.name_of(zone("B2")).ends_with("Press 2")
 }
+
+fn use_pointer(tab: BrowserTab, gesture: Str) {
+  match gesture {
+    "click" => tab.click(zone("A5"))
+    "tap" => tab.tap(zone("A5"))
+    "right click" => tab.right_click(zone("B1"))
+    "drag" => {
+      move_to(tab, "A5")
+      tab.pointer_down()
+      move_to(tab, "H5")
+      tab.pointer_up()
+    }
+    else => {
+      tab.finger_down(zone("A5"), 20.0, 20.0)
+      tab.finger_move(zone("H5"), 20.0, 20.0)
+      tab.finger_up()
+    }
+  }
+}
+
+// The open plan's row in the table, and then what each Undo leaves of it.
+fn unwind(tab: BrowserTab) -> List<Text> {
+  var rows = List<Text>()
+  loop {
+    rows.push(text_of(tab, "#plans tr:has([aria-current=true])"))
+    if tab.is_disabled("Undo") { return rows }
+    tab.click("Undo")
+  }
+}
+
+// The starter's plan has 13 points painted, so a budget of 12 is refused, and 13 leaves none.
+test "what's typed counts before any use of the pitch, just as if Enter had been pressed" {
+  set_time_limit(3m)
+  (field, typed) = each(("Budget", "12"), ("Budget", "13"), ("Plan name", "Trap"))
+  tab = open_tab("/")
+  for gesture in ["click", "tap", "right click", "drag", "swipe"] {
+    steps = [true, false].map(presses_enter => {
+      tab.type(field, typed)
+      if presses_enter { tab.press("enter") }
+      use_pointer(tab, gesture)
+      unwind(tab)
+    })
+
+    expect steps[0] == steps[1]
+  }
+}
