@@ -16,11 +16,11 @@ var stroke: Stroke? = none
 pub var refusal: Text? = none
 
 pub fn pick(chosen: Tool) { (@tool, @refusal) = (chosen, none) }
+pub fn forget_refusal() { @refusal = none }
 
 // A second finger is ignored while the first is painting.
 pub fn begin_stroke(zone: Zone, using: Tool, pointer: Int) {
   if @stroke is some(other) and other.pointer != pointer { return }
-  @refusal = none
   @stroke = Stroke { tool: using, pointer, gesture: plans.begin_gesture() }
   continue_stroke(zone, pointer)
 }

@@ -90,3 +90,13 @@ test "a budget that has just been raised pays for the very next click" {
   tab.click(zone("H5"))
   expect text_of(tab, "#effort-left") == "5 left of"
 }
+
+test "a budget that's refused as a stroke begins is explained, until the next stroke" {
+  tab = open_tab("/")
+  tab.type("Budget", "12")
+  tab.click(zone("H5"))
+  expect text_of(tab, "#hint")
+    == "The budget can't go below the 13 points painted. Erase some first."
+  tab.click(zone("H5"))
+  expect text_of(tab, "#hint").starts_with("Drag on the pitch to press.")
+}

@@ -1,4 +1,5 @@
 // A button for each zone, laid over the pitch. These take the strokes and the keys.
+import browser
 import ../rules/defense
 import ../rules/pitch { Point, Zone }
 import ../state/board
@@ -87,7 +88,18 @@ fn spoken(zone: Zone, is_uncertain: Bool, is_exposed: Bool) -> Text {
   words
 }
 
-fn press(zone: Zone, event: PointerEvent) {
+action press(zone: Zone, event: PointerEvent) {
+  queue if running
+
+  brush.forget_refusal()
+
+  // A field reports what was typed as it loses the focus. The browser would move that only after
+  // the stroke has begun, and for a dragged finger not at all.
+  if document.active_element?.as<HTMLInputElement>() is some(field) {
+    field.blur()
+    await next_draw()
+  }
+
   board.point_at(zone)
   if event.button == main_button { brush.begin_stroke(zone, brush.tool, event.id) }
   if event.button == right_button { brush.begin_stroke(zone, :erase, event.id) }
