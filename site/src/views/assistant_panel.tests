@@ -111,3 +111,13 @@ test "the assistant, a stroke and another tab all spend the one budget" {
     expect tab.count(css(".zone:nth-child(n + 33) .marks")) == 2
   }
 }
+
+test "it doesn't erase a plan that another tab saved while it was busy" {
+  tab = open_with_three_left()
+  tab.click("Concede less")
+  saved = tab.stored(:local, "playbook") else panic("the playbook wasn't saved")
+  tab.store(:local, "playbook", saved.replace("Low block", "Their plan"), is_heard: false)
+  wait(1s)
+  tab.reload()
+  expect tab.texts(css(".open-plan")) == ["My plan", "High press", "Their plan"]
+}
