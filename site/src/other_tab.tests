@@ -1,0 +1,48 @@
+// Nothing that's done in one tab loses work that was done in another.
+import test_tabs { BrowserTab, open_tab, wait }
+import ./driver { zone }
+
+with test_tabs
+
+fn saved_playbook(tab: BrowserTab) -> Text {
+  tab.stored(:local, "playbook") else panic("the playbook wasn't saved")
+}
+
+test "no change erases a save that this tab hasn't heard of, and it can't be undone from here" {
+  set_time_limit(2m)
+  tab = open_tab("/")
+
+  // This leaves something to undo, to redo and to bring back.
+  tab.click("Delete High press")
+  tab.click(zone("A1"))
+  tab.click("Undo")
+
+  theirs = saved_playbook(tab).replace("Low block", "Their plan")
+  tab.store(:local, "playbook", theirs, is_heard: false)
+  step = each(
+    "paint",
+    "Budget",
+    "Plan name",
+    "Clear",
+    "Undo",
+    "Redo",
+    "New plan",
+    "Copy this plan",
+    "Open Low block",
+    "Delete Low block",
+    "Bring it back",
+    "Win it high",
+  )
+  match step {
+    "paint" => tab.click(zone("A2"))
+    "Budget" | "Plan name" => {
+      tab.type(step, "30")
+      tab.press("enter")
+    }
+    else => tab.click(step)
+  }
+
+  wait(1s)
+  expect saved_playbook(tab).contains("Their plan")
+  expect tab.is_visible("Open Their plan") and tab.is_disabled("Undo") and tab.is_disabled("Redo")
+}
