@@ -67,7 +67,7 @@ fn change(make_change: fn(edit Playbook), gesture: Int? = none) {
   if next == @book { return }
   if gesture is none or gesture != @last_gesture { @history.record(@book) }
   @last_gesture = gesture
-  @saved.set(next)
+  save(next)
 }
 
 pub fn step_back() {
@@ -82,7 +82,20 @@ pub fn step_forward() {
 
 fn jump_to(version: Playbook) {
   @last_gesture = none
-  @saved.set(version)
+  save(version)
+}
+
+// Another tab may have saved something that this one hasn't heard of. A change to the older
+// playbook would erase that, so it's dropped, and the newer one is shown.
+fn save(next: Playbook) {
+  known = copy @book
+  was_current = @saved.change(it => {
+    if it != known { return false }
+    it = next
+    true
+  })
+
+  if not was_current { forget_history() }
 }
 
 fn forget_history() {

@@ -121,3 +121,14 @@ test "it doesn't erase a plan that another tab saved while it was busy" {
   tab.reload()
   expect tab.texts(css(".open-plan")) == ["My plan", "High press", "Their plan"]
 }
+
+test "it waits while she's in another tab, and goes on when she's back" {
+  tab = open_with_three_left()
+  tab.click("Concede less")
+  tab.hide()
+  wait(1s)
+  expect text_of(tab, "#effort-left") == "2 left of"
+  tab.show()
+  wait(1s)
+  expect text_of(tab, "#effort-left") == "0 left of"
+}
