@@ -1,6 +1,6 @@
 // Nothing that's done in one tab loses work that was done in another.
 import test_tabs { BrowserTab, open_tab, wait }
-import ./driver { zone }
+import ./driver { painted, zone }
 
 with test_tabs
 
@@ -45,4 +45,13 @@ test "no change erases a save that this tab hasn't heard of, and it can't be und
   wait(1s)
   expect saved_playbook(tab).contains("Their plan")
   expect tab.is_visible("Open Their plan") and tab.is_disabled("Undo") and tab.is_disabled("Redo")
+}
+
+test "a plan that was cleared by mistake comes back, though another tab has opened another" {
+  (here, other) = (open_tab("/"), open_tab("/"))
+  here.click("Clear")
+  other.click("Open Low block")
+  expect here.is_enabled("Undo")
+  here.click("Undo")
+  expect here.value("Plan name") == "My plan" and painted(here, "screen") == "E2 E3 E3 E4"
 }
