@@ -55,3 +55,22 @@ test "a plan that was cleared by mistake comes back, though another tab has open
   here.click("Undo")
   expect here.value("Plan name") == "My plan" and painted(here, "screen") == "E2 E3 E3 E4"
 }
+
+test "Undo ends just when another tab changes a plan, whatever was done before" {
+  set_time_limit(2m)
+  (here, other) = (open_tab("/"), open_tab("/"))
+  for (step, changes_a_plan) in [
+    ("Open Low block", false),
+    ("Clear", true),
+    ("Never", false),
+    ("Copy this plan", true),
+    ("Open High press", false),
+    ("New plan", true),
+    ("Open My plan", false),
+    ("Delete New plan", true),
+  ] {
+    here.click("Copy this plan")
+    other.click(step)
+    expect here.is_disabled("Undo") == changes_a_plan
+  }
+}
