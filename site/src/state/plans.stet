@@ -3,7 +3,7 @@ import storage
 import extra/undo
 import widgets/toasts
 import ../rules/plan { Budget, Plan }
-import ../rules/playbook { Playbook }
+import ../rules/playbook { Entry, Playbook }
 
 var history = undo.History<Playbook>.new(max_steps: 200)
 
@@ -11,8 +11,10 @@ var history = undo.History<Playbook>.new(max_steps: 200)
 var last_gesture: Int? = none
 var gestures_begun = 0
 
-// Undo would erase what another tab has done, so its changes end this tab's history.
-live saved = storage.slot("playbook", Playbook.starter(), on.outside_change: forget_history())
+// The plans as this tab last saved them.
+var own_entries = List<Entry>()
+
+live saved = storage.slot("playbook", Playbook.starter(), on.outside_change: hear_other_tab())
 
 pub live book = @saved.value
 pub live open = @book.open().plan
@@ -89,6 +91,7 @@ fn jump_to(version: Playbook) {
 // playbook would erase that, so it's dropped, and the newer one is shown.
 fn save(next: Playbook) {
   known = copy @book
+  @own_entries = next.entries
   was_current = @saved.change(it => {
     if it != known { return false }
     it = next
@@ -96,6 +99,11 @@ fn save(next: Playbook) {
   })
 
   if not was_current { forget_history() }
+}
+
+// Undo would erase what another tab has done to the plans, so that ends this tab's history.
+fn hear_other_tab() {
+  if @book.entries != @own_entries { forget_history() }
 }
 
 fn forget_history() {
