@@ -94,3 +94,10 @@ test "a plan that's brought back has its own paint" {
   expect tab.value("Plan name") == "Low block" and efforts(tab)[2] == "24 of 24"
   expect painted(tab, "screen") == "F1 F2 F2 F3 F3 F4 F4 F5"
 }
+
+test "Redo shows the plan that it paints, though another was open at the Undo" {
+  tab = open_tab("/")
+  paint(tab, "Press", "A1")
+  for step in ["Open Low block", "Undo", "Redo"] { tab.click(step) }
+  expect tab.value("Plan name") == "My plan" and painted(tab, "press").starts_with("A1 ")
+}
