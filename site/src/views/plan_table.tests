@@ -101,3 +101,20 @@ test "Redo shows the plan that it paints, though another was open at the Undo" {
   for step in ["Open Low block", "Undo", "Redo"] { tab.click(step) }
   expect tab.value("Plan name") == "My plan" and painted(tab, "press").starts_with("A1 ")
 }
+
+test "Undo and Redo open the plan that they change, whichever was opened in between" {
+  set_time_limit(2m)
+  tab = open_tab("/")
+  paint(tab, "Press", "A1")
+  tab.click("Open Low block")
+  tab.click("Clear")
+  between = each("My plan", "High press", "Low block")
+  for (step, changed) in [
+    ("Undo", "Low block"), ("Undo", "My plan"), ("Redo", "My plan"), ("Redo", "Low block"),
+    ("Undo", "Low block"), ("Undo", "My plan"),
+  ] {
+    tab.click("Open {between}")
+    tab.click(step)
+    expect tab.value("Plan name") == changed
+  }
+}
