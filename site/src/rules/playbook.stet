@@ -48,6 +48,16 @@ pub fn Playbook.turn_to(edit self, position: Int) {
   if 0 <= position < @entries.size { @open_at = position }
 }
 
+// Opens the first plan that differs from another version's, unless plans were added or removed.
+pub fn Playbook.turn_to_change(edit self, other: Playbook) {
+  claim @entries == old @entries
+
+  if @entries.size != other.entries.size { return }
+  for position in 0..@entries.size {
+    if @entries[position] != other.entries[position] { return @turn_to(position) }
+  }
+}
+
 // Adds a plan and opens it.
 pub fn Playbook.add(edit self, name: Str, take added: Plan) {
   claim @entries == old @entries + [@open()] and @open().plan == added

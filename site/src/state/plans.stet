@@ -82,8 +82,9 @@ pub fn step_forward() {
   if @history.redo(edit later) { jump_to(later) }
 }
 
-fn jump_to(version: Playbook) {
+fn jump_to(take version: Playbook) {
   @last_gesture = none
+  version.turn_to_change(@book)
   save(version)
 }
 
