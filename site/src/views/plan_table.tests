@@ -118,3 +118,9 @@ test "Undo and Redo open the plan that they change, whichever was opened in betw
     expect tab.value("Plan name") == changed
   }
 }
+
+test "a double click on Delete leaves the next plan alone" {
+  tab = open_tab("/")
+  tab.double_click("Delete My plan")
+  expect names(tab) == ["High press", "Low block"]
+}
