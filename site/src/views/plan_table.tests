@@ -1,4 +1,4 @@
-import test_tabs { BrowserTab, css, open_tab }
+import test_tabs { BrowserTab, css, open_tab, wait }
 import ../driver { paint, painted, text_of, zone }
 
 with test_tabs
@@ -123,4 +123,17 @@ test "a double click on Delete leaves the next plan alone" {
   tab = open_tab("/")
   tab.double_click("Delete My plan")
   expect names(tab) == ["High press", "Low block"]
+}
+
+test "a double click on any plan's Delete removes just that plan, however the table is sorted" {
+  set_time_limit(2m)
+  tab = open_tab("/")
+  if each(false, true) { tab.click("Goals") }
+  before = names(tab)
+  for gone in before {
+    tab.double_click("Delete {gone}")
+    expect names(tab) == before.filter(name => name != gone)
+    tab.click("Undo")
+    wait(11s)
+  }
 }
