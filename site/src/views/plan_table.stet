@@ -86,11 +86,12 @@ view Cell(row: Row, column: Str) {
     "goals" => "{figures.per_hundred(row.goals, places: 2)}"
     "shots" => "{figures.per_hundred(row.shots)}"
     "high_wins" => "{figures.per_hundred(row.high_wins)}"
+    // The next row moves up under the pointer, so a double click's second half is ignored.
     else => <button
       class="ghost icon"
       aria-label="Delete {row.name}"
       disabled={plans.book.entries.size == 1}
-      on.click={plans.remove(row.position)}
+      on.click={if event.click_count < 2 { plans.remove(row.position) }}
     >
       <Icon name={icons.trash_2}/>
     </button>

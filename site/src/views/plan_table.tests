@@ -119,12 +119,6 @@ test "Undo and Redo open the plan that they change, whichever was opened in betw
   }
 }
 
-test "a double click on Delete leaves the next plan alone" {
-  tab = open_tab("/")
-  tab.double_click("Delete My plan")
-  expect names(tab) == ["High press", "Low block"]
-}
-
 test "a double click on any plan's Delete removes just that plan, however the table is sorted" {
   set_time_limit(2m)
   tab = open_tab("/")
