@@ -1,5 +1,5 @@
 import test_tabs { css, open_tab, role }
-import ../driver { paste_counts, text_of }
+import ../driver { paste_counts, text_of, zone }
 
 with test_tabs
 
@@ -79,4 +79,14 @@ test "a file that isn't text is refused" {
   tab.click("Paste counts")
   tab.type(css("input[type=file]"), "rovers.csv")
   expect tab.is_visible("That file isn't UTF-8 text.") and tab.value("Counts") == ""
+}
+
+// A typical team loses the ball in H3 three times in ten.
+test "with no turnovers given, a zone that has only shots loses the ball at the typical rate" {
+  tab = open_tab("/")
+  tab.click("Clear")
+  paste_counts(tab, "G3,H3,60\nH3,shot,100")
+  expect tab.has_text(css("#evidence"), "No turnovers were given, so typical rates are assumed.")
+  tab.focus(zone("H3"))
+  expect text_of(tab, "#next-action li") == "Pass 1% | Shot 69% | Turnover 30%"
 }
