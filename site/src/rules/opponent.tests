@@ -43,3 +43,19 @@ test "shots and losses are each assumed only if the whole record has none" {
   other = Opponent(only_losses, :sharp).habits[zone("G3")]
   expect other.loss < typical.loss / 10.0 and other.shot > typical.shot
 }
+
+test "what a record leaves out has the typical share in every zone" (
+  rows: [(Zone, counts.Event, u32)],
+) {
+  left_out = each(counts.Event.shot, counts.Event.loss)
+  var seen = Counts()
+  for (from, event, times) in rows {
+    if event != left_out { _ = seen.record(from, event, times) }
+  }
+
+  for from, habit in Opponent(seen, :sharp).habits {
+    typical = style.typical.habit(Zone(from))
+    if left_out == :shot { expect habit.shot.is_near(typical.shot, 1e-12) }
+    if left_out == :loss { expect habit.loss.is_near(typical.loss, 1e-12) }
+  }
+}
