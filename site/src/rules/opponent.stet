@@ -31,8 +31,11 @@ fn estimate_habit(seen: Counts, zone: Zone) -> Habit {
   (here, typical) = (seen.zones[zone], style.typical.habit(zone))
 
   // A record with no shots or no losses anywhere is taken to have left them out. They're then
-  // assumed to come as often, for each pass, as a typical team's do.
-  implied_actions = F64(here.passes_made()) / typical.passes.sum()
+  // assumed to be the same share of the zone's actions as a typical team's are.
+  var recorded_share = typical.passes.sum()
+  if seen.has_shots() { recorded_share += typical.shot }
+  if seen.has_losses() { recorded_share += typical.loss }
+  implied_actions = F64(here.actions()) / recorded_share
   shots = if seen.has_shots() { F64(here.shots) } else { implied_actions * typical.shot }
   losses = if seen.has_losses() { F64(here.losses) } else { implied_actions * typical.loss }
 

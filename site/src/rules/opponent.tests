@@ -37,11 +37,11 @@ test "shots and losses are each assumed only if the whole record has none" {
   typical = style.typical.habit(zone("G3"))
   only_shots = counts_of([("G3", :pass(zone("H3")), 90), ("H3", :shot, 1)])
   habit = Opponent(only_shots, :sharp).habits[zone("G3")]
-  expect habit.shot < typical.shot / 10.0 and habit.loss > typical.loss
+  expect habit.shot < typical.shot / 10.0 and habit.loss.is_near(typical.loss, 1e-12)
 
   only_losses = counts_of([("G3", :pass(zone("H3")), 90), ("H3", :loss, 1)])
   other = Opponent(only_losses, :sharp).habits[zone("G3")]
-  expect other.loss < typical.loss / 10.0 and other.shot > typical.shot
+  expect other.loss < typical.loss / 10.0 and other.shot.is_near(typical.shot, 1e-12)
 }
 
 test "what a record leaves out has the typical share in every zone" (
