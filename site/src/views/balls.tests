@@ -47,3 +47,16 @@ test "the balls meet the plan on the board, and the tally starts over with anoth
   tab.click("Never")
   expect text_of(tab, "#tally") == "0 won · 0 missed · 0 scored"
 }
+
+test "a shot by the last opponent isn't tallied against the next" {
+  tab = open_cleared()
+  paste_counts(tab, "start,H3,1000000\nH3,shot,1000000\nA1,lost,1")
+  tab.set_frame_rate(10)
+  tab.press("w")
+  wait(2s)
+  tab.click("Paste counts")
+  tab.type("Counts", "start,A3,1000000\nA3,lost,1000000\nH3,shot,1")
+  tab.click("Use these counts")
+  tally = tally_after(tab, 2s)
+  expect tally[0] > 0 and tally[1..] == [0, 0]
+}
