@@ -23,12 +23,14 @@ pub type Traffic {
   pub readonly tally: Tally = Tally {},
   rng: random.Rng,
   started: Int = 0,
+  // Balls with a lower id began before the tally did, so they run on without being counted.
+  first_tallied: Int = 0,
   until_next_start: F64 = 0.0,
 }
 
 pub fn Traffic.new(seed: Int) -> Traffic { Traffic { rng: random.new(seed) } }
 
-pub fn Traffic.reset_tally(edit self) { @tally = Tally {} }
+pub fn Traffic.reset_tally(edit self) { (@tally, @first_tallied) = (Tally {}, @started) }
 
 pub fn Traffic.advance(edit self, chain: Chain, seconds: F64) {
   for edit ending in @endings { ending.fade += seconds / seconds_to_fade }
@@ -50,6 +52,7 @@ pub fn Traffic.advance(edit self, chain: Chain, seconds: F64) {
 fn Traffic.arrive(edit self, chain: Chain, ball: Ball) {
   match ball.action {
     :pass(zone) => return @play_on(chain, ball.id, zone, ball.to)
+    _ if ball.id < @first_tallied => {}
     :turnover(_) => @tally.won += 1
     :miss => @tally.missed += 1
     :goal => @tally.scored += 1
