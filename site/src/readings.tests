@@ -136,3 +136,11 @@ test "each tab's small map is the one that it opens" {
       and small.count(fill => fill == small[i]) == 1
   }
 }
+
+// Every possession starts in A3, so what's prevented there is what's prevented in all.
+test "Prevented means the same on the map as in the table" {
+  tab = open_worked_case()
+  tab.click(role(:tab, "Prevented"))
+  expect text_of(tab, "#plans tr:has([aria-current=true]) strong") == "30%"
+  expect tab.name_of(zone("A3")) == "A3, Prevented 30%"
+}
