@@ -1,7 +1,9 @@
-import ./fixtures { plan_of, simple_team, zone }
+import ./comparison { Comparison }
+import ./fixtures { plan_from, plan_of, simple_team, zone }
 import ./made_up
 import ./opponent { Opponent }
-import ./playbook { Playbook }
+import ./plan
+import ./playbook { Entry, Playbook }
 
 // By hand: a press in A3 leaves 0.86 of every possession, and changes nothing after that.
 test "each map shows its own figure" {
@@ -40,4 +42,16 @@ test "every cell has the shade that its figure has on the legend" {
 
 fn number_in(figure: Str) -> F64 {
   figure.replace("−", "-").replace("%", "").to_float() else panic("that's no number")
+}
+
+test "where every possession starts, the map has the share prevented that the table has" (
+  start: Zone,
+  dabs: [(Zone, plan.Tactic)],
+) {
+  var team = simple_team(:sharp)
+  team.starts = pitch.zones.map(at => if at == start { 1.0 } else { 0.0 })
+  painted = plan_from(dabs)
+  in_table = Comparison(team, [Entry { name: "Mine", plan: painted }]).trials[0].prevented
+  on_map = number_in(HeatMap.prevented.cell(Analysis(team, painted), start).figure)
+  expect on_map.is_near(in_table * 100.0, 0.501)
 }
