@@ -55,7 +55,7 @@ test "the four maps" {
   tab = open_worked_case()
   expect figures_on(tab, "Danger") == "3.9% | 2.8% | 3.2% | 12.7%"
   expect tab.attribute(css(".pitch .heat rect:nth-child(24)"), "fill") == "rgb(252 160 56)"
-  expect figures_on(tab, "Prevented") == "−41% | −30% | −4% | −4%"
+  expect figures_on(tab, "Prevented") == "41% | 30% | 4% | 4%"
   expect figures_on(tab, "Open space") == "−7.1 | 0.0 | +7.1 | −8.2"
   expect figures_on(tab, "Ball wins") == "20.8 | 20.0 | 35.3 | 7.9"
   expect text_of(tab, "#zone-E2 .figure") == "2.0?"

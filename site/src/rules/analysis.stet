@@ -23,9 +23,9 @@ pub fn Analysis.new(team: Opponent, plan: Plan) -> Analysis {
   Analysis { planned: Forecast(Chain(team, plan)), unpainted: Forecast(Chain(team, Plan(0))) }
 }
 
-// The change in the chance of conceding from a zone, where -0.25 is a quarter prevented.
-pub fn Analysis.danger_change(self, zone: Zone) -> F64 {
-  relative_change(@unpainted.danger[zone], @planned.danger[zone])
+// The share of a zone's danger that the plan stops. It's below zero if it adds more.
+pub fn Analysis.prevented_in(self, zone: Zone) -> F64 {
+  -relative_change(@unpainted.danger[zone], @planned.danger[zone])
 }
 
 // How many more times they have the ball in a zone, in an average possession.

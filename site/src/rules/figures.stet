@@ -12,7 +12,8 @@ pub fn signed_per_hundred(change: F64, places: Int = 1) -> Text {
   "{if change < 0.0 { "−" } else { "+" }}{size}"
 }
 
-pub fn signed_percent(change: F64) -> Text { "{signed_per_hundred(change, places: 0)}%" }
+// A share of the danger that's prevented. It has a sign only where danger is added.
+pub fn prevented(share: F64) -> Text { "{signed_per_hundred(share, places: 0).replace("+", "")}%" }
 
 // A small chance as odds, to two figures.
 pub fn one_in(chance: F64) -> Text {
@@ -24,5 +25,5 @@ pub fn one_in(chance: F64) -> Text {
 expect one_in(0.25) == "1 in 4" and one_in(1.0 / 18_560.0) == "1 in 19,000"
 expect one_in(1e-30) == "under 1 in a billion"
 expect percent(0.01249) == "1.2%" and per_hundred(0.01249, places: 2) == "1.25"
-expect signed_percent(-0.236) == "−24%" and signed_percent(0.02) == "+2%"
-expect signed_percent(-0.004) == "0%" and signed_per_hundred(-0.0004) == "0.0"
+expect prevented(-0.236) == "−24%" and prevented(0.02) == "2%"
+expect prevented(-0.004) == "0%" and signed_per_hundred(-0.0004) == "0.0"

@@ -5,7 +5,7 @@ import ./pitch { Zone }
 
 pub table HeatMap | title: Str   | caption: Str | low: Str | high: Str {
   danger          | "Danger"     | "The chance that we concede, once they have the ball in a zone." | "0.8%" | "12%"
-  prevented       | "Prevented"  | "How each zone's danger has changed from having nothing painted." | "−60%" | "+60%"
+  prevented       | "Prevented"  | "The share of each zone's danger that the plan prevents. Below zero, it adds danger." | "−60%" | "60%"
   wins            | "Ball wins"  | "Where we win the ball, in every 100 of their possessions." | "0" | "8"
   space           | "Open space" | "The touches that they gain or lose in each zone, in every 100 possessions." | "−8" | "+8"
 }
@@ -28,8 +28,8 @@ fn HeatMap.cell(self, found: Analysis, zone: Zone) -> Cell {
       shaded(figures.percent(danger), shade)
     }
     :prevented => {
-      change = found.danger_change(zone)
-      shaded(figures.signed_percent(change), change / 0.6)
+      share = found.prevented_in(zone)
+      shaded(figures.prevented(share), -share / 0.6)
     }
     :wins => {
       wins = found.planned.wins[zone]
@@ -48,7 +48,8 @@ fn shaded(figure: Str, shade: F64) -> Cell { Cell { figure, shade: shade.clamp(-
 pub fn HeatMap.shade_along(self, position: F64) -> F64 {
   match self {
     :danger => position
+    :prevented => 1.0 - 2.0 * position
     :wins => -position
-    :prevented | :space => 2.0 * position - 1.0
+    :space => 2.0 * position - 1.0
   }
 }

@@ -8,7 +8,7 @@ import ./playbook { Entry, Playbook }
 // By hand: a press in A3 leaves 0.86 of every possession, and changes nothing after that.
 test "each map shows its own figure" {
   found = Analysis(simple_team(:rigid), plan_of(press: "A3"))
-  expect HeatMap.prevented.cell(found, zone("A3")).figure == "−14%"
+  expect HeatMap.prevented.cell(found, zone("A3")).figure == "14%"
   expect HeatMap.prevented.cell(found, zone("D3")).figure == "0%"
   expect HeatMap.wins.cell(found, zone("A3")) == Cell { figure: "31.2", shade: -1.0 }
   expect HeatMap.wins.cell(found, zone("D1")).figure == "17.2"

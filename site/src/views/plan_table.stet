@@ -81,7 +81,7 @@ view Cell(row: Row, column: Str) {
     </button>
     "effort" => "{row.effort} of {entry.plan.budget}"
     "prevented" => <strong class={if row.prevented < 0.0 { "worse" } else { "better" }}>
-      {figures.signed_percent(row.prevented).replace("+", "")}
+      {figures.prevented(row.prevented)}
     </strong>
     "goals" => "{figures.per_hundred(row.goals, places: 2)}"
     "shots" => "{figures.per_hundred(row.shots)}"
