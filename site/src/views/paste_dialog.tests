@@ -90,3 +90,10 @@ test "with no turnovers given, a zone that has only shots loses the ball at the 
   tab.focus(zone("H3"))
   expect text_of(tab, "#next-action li") == "Pass 1% | Shot 69% | Turnover 30%"
 }
+
+test "a second team's sheet isn't pasted onto the end of the first's" {
+  tab = open_tab("/")
+  paste_counts(tab, "from,to,count\nA3,B2,30\n")
+  paste_counts(tab, "from,to,count\nC3,D2,7\n")
+  expect text_of(tab, "#evidence").starts_with("7 actions recorded.")
+}
