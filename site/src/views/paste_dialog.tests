@@ -1,4 +1,4 @@
-import test_tabs { css, open_tab, role }
+import test_tabs { BrowserTab, css, open_tab, role }
 import ../driver { paste_counts, text_of, zone }
 
 with test_tabs
@@ -96,4 +96,23 @@ test "a second team's sheet isn't pasted onto the end of the first's" {
   paste_counts(tab, "from,to,count\nA3,B2,30\n")
   paste_counts(tab, "from,to,count\nC3,D2,7\n")
   expect text_of(tab, "#evidence").starts_with("7 actions recorded.")
+}
+
+fn enter_counts(tab: BrowserTab, way: Str) {
+  tab.add_file("rovers.csv", "text/csv", "A3,B2,30\n".bytes)
+  tab.click("Paste counts")
+  match way {
+    "paste" => tab.paste("Counts", "A3,B2,30\n")
+    "file" => tab.type(css("input[type=file]"), "rovers.csv")
+    else => tab.click("Fill in from Harbor Wanderers")
+  }
+}
+
+test "counts that have been used are gone from the field, however they got there" {
+  tab = open_tab("/")
+  enter_counts(tab, each("paste", "file", "fill in"))
+  tab.click("Use these counts")
+  if each(false, true) { tab.reload() }
+  tab.click("Paste counts")
+  expect tab.value("Counts") == ""
 }
