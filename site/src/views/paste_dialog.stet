@@ -35,6 +35,8 @@ pub view PasteDialog(on.close) {
       seen,
     })
 
+    // Otherwise the next team's rows would be pasted after these, and added to them.
+    @sheet = ""
     on.close()
   }
 
