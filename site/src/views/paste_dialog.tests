@@ -116,3 +116,14 @@ test "counts that have been used are gone from the field, however they got there
   tab.click("Paste counts")
   expect tab.value("Counts") == ""
 }
+
+test "counts that were typed come back after Fill in" {
+  tab = open_tab("/")
+  tab.click("Paste counts")
+  tab.type("Counts", "C3,D2,7")
+  tab.click("Fill in from Harbor Wanderers")
+  expect tab.value("Counts").starts_with("from,to,count")
+  expect tab.is_visible("Put it back")
+  tab.click("Put it back")
+  expect tab.value("Counts") == "C3,D2,7"
+}
