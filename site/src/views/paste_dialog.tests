@@ -127,3 +127,23 @@ test "counts that were typed come back after Fill in" {
   tab.click("Put it back")
   expect tab.value("Counts") == "C3,D2,7"
 }
+
+test "counts that haven't been used yet can be had back, whatever is done next" {
+  set_time_limit(2m)
+  tab = open_tab("/")
+  tab.add_file("rovers.csv", "text/csv", "A3,B2,30".bytes)
+  tab.click("Paste counts")
+  tab.type("Counts", "C3,D2,7")
+  match each("reload", "file", "fill in", "fill in twice", "cancel", "other tab") {
+    "reload" => tab.reload()
+    "file" => tab.type(css("input[type=file]"), "rovers.csv")
+    "fill in" => tab.click("Fill in from Harbor Wanderers")
+    "fill in twice" => tab.double_click("Fill in from Harbor Wanderers")
+    "cancel" => tab.click("Cancel")
+    else => paste_counts(open_tab("/"), "A3,B2,30")
+  }
+
+  if tab.count(role(:dialog)) == 0 { tab.click("Paste counts") }
+  if tab.is_visible("Put it back") { tab.click("Put it back") }
+  expect tab.value("Counts") == "C3,D2,7"
+}
