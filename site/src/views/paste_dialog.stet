@@ -1,18 +1,44 @@
 // The dialog that takes an opponent's counts, pasted or from a file.
+import storage
 import uploads
 import extra/code_view
 import widgets/dialog
+import widgets/toasts
 import ../rules/count_sheet
 import ../state/scouting { Pasted }
 
+// A copy of the sheet, for after a reload, if there's room. Each tab has its own.
+live draft = storage.slot("draft of counts", "", area: :session, shows_notice: false)
+
 // These outlast the dialog, so that closing it by mistake loses nothing.
 var name = scouting.choice.pasted?.name else ""
-var sheet = ""
+var sheet = @draft.value
+
+task keep_draft {
+  restart on @sheet
+
+  @draft.set(@sheet)
+}
+
+// The field's own Undo doesn't cover text that the page writes, so a toast offers it back.
+action replace_sheet(text: Text) {
+  overlap if running
+
+  earlier = copy @sheet
+  @sheet = text
+  if earlier.is_blank() or earlier == text { return }
+  if await toasts.show_with_button("Replaced what was in the field.", "Put it back") {
+    @sheet = earlier
+  }
+}
 
 pub view PasteDialog(on.close) {
   var problem: Text? = none
 
-  fn fill(text: Str) { (@sheet, @problem) = (text, none) }
+  fn fill(text: Str) {
+    @problem = none
+    replace_sheet(text)
+  }
 
   action read_file(file: File) {
     restart if running
