@@ -52,3 +52,13 @@ test "any text is read or explained" (text: Text) {
 test "a turnover has three names, and a spreadsheet's byte order mark is ignored" {
   expect parse("\u{feff}G3,{each("lost", "Loss", "TURNOVER")},9") == counts_of([("G3", :loss, 9)])
 }
+
+test "lines that end in CR alone, and spaces that can't be seen, are read" {
+  sheet = each(
+    "A3,B2,14\rG3,shot,5\r",
+    "A3\tB2\t14\rG3\tshot\t5",
+    "A3,B2,14\u{a0}\nG3,\u{a0}shot,5",
+    "\u{feff}A3,B2,14\n\u{feff}from,to,count\nG3,shot,5",
+  )
+  expect parse(sheet) == counts_of([("A3", :pass(zone("B2")), 14), ("G3", :shot, 5)])
+}
