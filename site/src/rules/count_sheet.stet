@@ -5,6 +5,7 @@
 //     G3,lost,9      9 turnovers in G3
 //     start,A3,20    20 possessions that began in A3
 import csv
+import unicode
 import ./counts { Counts, Event }
 import ./pitch { Zone }
 
@@ -19,9 +20,11 @@ pub type Mistake =
 
 // Rows about the same thing add up, and a row with no count is one, so a list of events reads too.
 pub fn parse(text: Str) -> Counts fails Mistake {
-  var rows = csv.reader(text, csv.guess_separator(text)), seen = Counts()
+  separator = csv.guess_separator(text)
+  repaired = csv.repair(text, separator)
+  var rows = csv.reader(repaired, separator), seen = Counts()
   while (rows.next() catch e { fail Mistake.not_csv(e.line) }) {
-    cells = rows.row.map(cell => Text(cell.trim()))
+    cells = rows.row.map(cell => Text(unicode.trim(cell)))
     if cells.all(cell => cell.is_empty()) or cells[0].equals_no_case_ascii("from") { continue }
     if not 2 <= cells.size <= 3 { fail Mistake.wrong_cells(rows.line) }
     (zone, event) = parse_event(cells[0], cells[1], rows.line)
