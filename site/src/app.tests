@@ -75,3 +75,20 @@ test "each number key picks its own tool" {
     expect tab.texts(css(".tool[aria-pressed=true]")) == [tool]
   }
 }
+
+test "the longest names fit a phone, a tablet and a laptop" {
+  name = "W".repeat(40)
+  tab = open_tab("/")
+  tab.type("Plan name", name)
+  tab.click("Paste counts")
+  tab.type("Team name", name)
+  tab.paste("Counts", "A3,B2,30")
+  tab.click("Use these counts")
+  for width in [360, 800, 1280] {
+    tab.resize(width, 800)
+    expect not tab.overflows_horizontally(css("html"))
+    tab.click("Paste counts")
+    expect not tab.overflows_horizontally(role(:dialog))
+    tab.click("Cancel")
+  }
+}
