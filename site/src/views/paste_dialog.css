@@ -5,3 +5,7 @@
 dl { display: grid; grid-template-columns: auto 1fr; align-items: baseline; gap: 0.1rem 1rem; margin: 0 }
 dt { color: var(--press); font-family: ui-monospace, monospace }
 dd { margin: 0; color: var(--muted-foreground) }
+
+/* These have a team's name in them. */
+.row > button, small { overflow-wrap: anywhere }
+.row > button { max-width: 100%; height: auto; white-space: normal }

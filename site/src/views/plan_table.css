@@ -1,7 +1,7 @@
 #plans { margin-inline: var(--gutter) }
 
 header { display: flex; flex-wrap: wrap; align-items: center; gap: 0.5rem; margin-bottom: 0.6rem }
-hgroup { margin-right: auto }
+hgroup { margin-right: auto; overflow-wrap: anywhere }
 
 .open-plan { display: flex; align-items: center; gap: 0.8rem; font-weight: 600; text-align: start; overflow-wrap: anywhere }
 
