@@ -1,5 +1,7 @@
-import ./fixtures { counts_of, plan_of, simple_team, zone }
+import ./fixtures { counts_of, plan_from, plan_of, simple_team, zone }
+import ./heat_map { HeatMap }
 import ./pitch
+import ./route
 
 test "with nothing painted, nothing is prevented and no space is opened" {
   found = Analysis(simple_team(:sharp), plan_of())
@@ -57,4 +59,31 @@ test "a space is open once it gains enough touches to show" {
   ])
   found = Analysis(Opponent(seen, :sharp), plan_of(stand_off: "D3 D3 D3"))
   expect found.open_spaces() == if is_open { [zone("B1")] } else { [] }
+}
+
+// The comparison's proofs assume that the calculation returns. Generated counts are mostly small,
+// so the shift spreads them over every size that a sheet may have.
+test "any counts and any plan give a figure in every zone of every map, and a route from any" (
+  rows: [(Zone, counts.Event, u8)],
+  reading: opponent.Reading,
+  dabs: [(Zone, plan.Tactic)],
+  start: Zone,
+) {
+  var seen = Counts()
+  for (from, event, shift) in rows {
+    _ = seen.record(from, event, u32.max_value() >> (shift % 32))
+  }
+
+  team = Opponent(seen, reading)
+  found = Analysis(team, plan_from(dabs))
+  for map in HeatMap.all {
+    for cell in map.cells(found) {
+      expect cell.figure.bytes.any(byte => byte.is_digit()) and -1.0 <= cell.shade <= 1.0
+    }
+  }
+
+  expect 0.0 <= found.planned.outcome.goal <= found.planned.outcome.shot <= 1.0
+  expect found.goal_change() >= -1.0 and 0.0 <= found.uncertain_share(seen) <= 1.0
+  worst = route.most_dangerous(team, found.planned.chain, start)
+  expect worst.stops[0] == start and 0.0 <= worst.chance <= found.planned.danger[start] + 1e-12
 }
