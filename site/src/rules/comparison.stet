@@ -41,5 +41,8 @@ pub fn relative_change(before: F64, after: F64) -> F64 {
   claim if 0.0 < before <= 1.0 and before <= after <= 1.0 { result >= 0.0 }
   claim if 0.0 <= after <= before <= 1.0 { -1.0 <= result <= 0.0 }
 
+  // One that stops all the danger gets all the credit.
+  claim if 0.0 < before <= 1.0 and after == 0.0 { result == -1.0 }
+
   if before == 0.0 { 0.0 } else { after / before - 1.0 }
 }
