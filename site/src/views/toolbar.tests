@@ -1,4 +1,4 @@
-import test_tabs { css, open_tab }
+import test_tabs { css, open_tab, role }
 import ../driver { open_cleared, paint, painted, text_of, zone }
 
 with test_tabs
@@ -99,4 +99,23 @@ test "a budget that's refused as a stroke begins is explained, until the next st
     == "The budget can't go below the 13 points painted. Erase some first."
   tab.click(zone("H5"))
   expect text_of(tab, "#hint").starts_with("Drag on the pitch to press.")
+}
+
+test "painting and Undo go on when the storage is full or damaged, and are saved once they can be" {
+  tab = open_tab("/")
+  if each(false, true) {
+    tab.store(:local, "playbook", "damaged")
+    tab.reload()
+  }
+
+  tab.set_storage_full(true)
+  tab.click("Clear")
+  paint(tab, "Press", "A1 A2 A3")
+  tab.click("Undo")
+  expect painted(tab, "press") == "A1 A2"
+  expect tab.has_text(role(:alert), "couldn't be saved")
+  tab.set_storage_full(false)
+  paint(tab, "Press", "A4")
+  tab.reload()
+  expect painted(tab, "press") == "A1 A2 A4"
 }
