@@ -2,7 +2,7 @@
 import test_tabs { BrowserTab, css, open_blank_tab }
 import ./driver { paint, painted }
 import ./rules/plan { Plan }
-import ./rules/saved_text { Sample, entry_text, playbook_text }
+import ./rules/saved_text { Harm, Sample, entry_text, playbook_text }
 
 with test_tabs
 
@@ -58,28 +58,15 @@ test "if the plan that was open is left out, the first one opens" {
   expect open_with("playbook", weeks_work(1)).value("Plan name") == "Saturday"
 }
 
-type Samples = List<Sample> where 2 <= it.size <= 5
-
-test "just the sound plans load, in order, whatever is wrong with the others" (
-  samples: Samples,
-  pick: u8,
-) {
-  set_time_limit(2m)
-  open_at = Int(pick) % samples.size
-  texts = List.filled_by(samples.size, at => samples[at].text("Plan {at}"))
-  tab = open_with("playbook", playbook_text(texts, open_at))
-  sound = List.filled_by(samples.size, at => at).filter(at => samples[at].harm is none)
-  first = sound.first() else {
-    expect listed(tab) == starter_plans
-    return
-  }
-
-  expect listed(tab) == sound.map(at => {
-    saved = samples[at].entry("Plan {at}")
-    "{saved.name}: {saved.plan.spent()} of {saved.plan.budget}"
+// rules/salvage.tests draws many more of these, without the page.
+test "just the sound plans load, in order, whatever is wrong with the others" {
+  harm = Harm.all[each(0..Harm.all.size)]
+  texts = List.filled_by(4, at => {
+    Sample { dabs: [], spare: at, harm: if at is 0 | 2 { harm } else { none } }.text("Plan {at}")
   })
 
-  expect tab.value("Plan name") == "Plan {if sound.has(open_at) { open_at } else { first }}"
+  tab = open_with("playbook", playbook_text(texts, 3))
+  expect listed(tab) == ["Plan 1: 1 of 2", "Plan 3: 1 of 4"] and tab.value("Plan name") == "Plan 3"
 }
 
 test "where the text is cut off, the plans before the cut load" {

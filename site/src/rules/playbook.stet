@@ -8,6 +8,7 @@ pub type Playbook { pub readonly entries: List<Entry>, pub readonly open_at: Int
   // There's always a plan to paint on.
   claim 0 <= @open_at < @entries.size
 
+pub Entry is Json
 pub Playbook is Json
 
 const usual_budget = 24
@@ -29,6 +30,36 @@ pub fn Playbook.starter() -> Playbook {
   ]
 
   Playbook { entries, open_at: 0 }
+}
+
+// Leaves out the damaged plans, which are given as none. Returns none if that's all of them.
+pub fn Playbook.of_sound(saved: [Entry?], was_open: Int?) -> Playbook? {
+  claim (result is none) == every entry in saved { entry is none }
+  claim if result is some(book) { book.entries == saved.filter_map(entry => entry) }
+
+  // No sound plan is lost because another is damaged.
+  claim every entry in saved {
+    if entry is some(sound) { result is some(book) and book.entries.has(sound) }
+  }
+
+  // The plan that was open stays open, or else the first one opens.
+  claim if result is some(book) {
+    if was_open is some(at) and 0 <= at < saved.size and saved[at] is some(sound) {
+      book.open() == sound
+    } else {
+      book.open_at == 0
+    }
+  }
+
+  var entries = List<Entry>(), open_at = 0
+  for position, entry in saved {
+    sound = entry else continue
+    if position == was_open { open_at = entries.size }
+    entries.push(sound)
+  }
+
+  if entries.is_empty() { return none }
+  Playbook { entries, open_at }
 }
 
 pub fn Playbook.open(self) -> read Entry { @entries[@open_at] }

@@ -1,9 +1,13 @@
 // The playbook, which is saved in the browser, and its history for Undo.
+import json
 import storage
 import extra/undo
 import widgets/toasts
 import ../rules/plan { Budget, Plan }
 import ../rules/playbook { Entry, Playbook }
+import ../rules/salvage
+
+const saved_key = "playbook"
 
 var history = undo.History<Playbook>.new(max_steps: 200)
 
@@ -14,12 +18,25 @@ var gestures_begun = 0
 // The plans as this tab last saved them.
 var own_entries = List<Entry>()
 
-live saved = storage.slot("playbook", Playbook.starter(), on.outside_change: hear_other_tab())
+live saved = storage.slot(
+  saved_key,
+  Playbook.starter(),
+  from_text: salvage.sound_plans,
+  on.outside_change: hear_other_tab(),
+)
 
 pub live book = @saved.value
 pub live open = @book.open().plan
 pub live can_undo = @history.can_undo()
 pub live can_redo = @history.can_redo()
+
+task check_first_load { check_for_damage() }
+
+// The slot sets text aside under this key only if it can read none of it.
+fn check_for_damage() {
+  text = Storage.get(:local, saved_key) else return
+  if json.try_decode<Playbook>(text) is none { _ = Storage.set(:local, "{saved_key}.unread", text) }
+}
 
 // A gesture is a run of changes, such as a stroke, that Undo takes back together.
 pub fn begin_gesture() -> Int {
@@ -104,6 +121,7 @@ fn save(next: Playbook) {
 
 // Undo would erase what another tab has done to the plans, so that ends this tab's history.
 fn hear_other_tab() {
+  check_for_damage()
   if @book.entries != @own_entries { forget_history() }
 }
 
