@@ -1,5 +1,5 @@
 // What the page does with saved text that's damaged.
-import test_tabs { BrowserTab, css, open_blank_tab }
+import test_tabs { BrowserTab, css, open_blank_tab, wait }
 import ./driver { paint, painted }
 import ./rules/plan { Plan }
 import ./rules/saved_text { Harm, Sample, entry_text, playbook_text }
@@ -72,4 +72,19 @@ test "just the sound plans load, in order, whatever is wrong with the others" {
 test "where the text is cut off, the plans before the cut load" {
   (size, loaded) = each((200, starter_plans), (400, ["Saturday: 2 of 24"]))
   expect listed(open_with("playbook", weeks_work(2).first_bytes(size))) == loaded
+}
+
+fn notices(tab: BrowserTab) -> List<Text> { tab.texts(css("[data-kind=warning]")) }
+
+test "a notice says that a plan was left out, and stays until it's dismissed" {
+  tab = open_with("playbook", weeks_work(2))
+  said: List<Text> = ["The saved plans were partly damaged, so 1 plan was left out."]
+  expect notices(tab) == said
+  paint(tab, "Screen", "E3")
+  wait(1h)
+  expect notices(tab) == said
+  tab.click("Dismiss")
+  paint(tab, "Screen", "E3")
+  wait(1s)
+  expect notices(tab) == []
 }
