@@ -1,5 +1,5 @@
 // What the page does with saved text that's damaged.
-import test_tabs { BrowserTab, css, open_blank_tab, wait }
+import test_tabs { BrowserTab, css, open_blank_tab, open_tab, wait }
 import ./driver { paint, painted }
 import ./rules/plan { Plan }
 import ./rules/saved_text { Harm, Sample, entry_text, playbook_text }
@@ -87,4 +87,66 @@ test "a notice says that a plan was left out, and stays until it's dismissed" {
   paint(tab, "Screen", "E3")
   wait(1s)
   expect notices(tab) == []
+}
+
+test "whatever saved work isn't loaded, a notice says so, with a number if that's known" {
+  work = weeks_work(2)
+  unread = "The saved plans couldn't be read, so the starter plans are shown."
+  no_opponent = "The saved opponent couldn't be read, so you're up against Harbor Wanderers."
+  (key, saved, said) = each(
+    (
+      "playbook",
+      work.replace("press", "guess"),
+      "The saved plans were partly damaged, so 2 plans were left out.",
+    ),
+    (
+      "playbook",
+      weeks_work(1),
+      "The saved plans were partly damaged, so 1 plan was left out. The open one was damaged, so Saturday is open instead.",
+    ),
+    (
+      "playbook",
+      work.first_bytes(400),
+      "The saved plans were partly damaged. 1 plan could be read, and any others were left out.",
+    ),
+    ("playbook", work.replace(`"budget":24`, `"budget":1`), "{unread} 3 plans were left out."),
+    ("playbook", work.first_bytes(200), unread),
+    ("playbook", playbook_text([], 0), unread),
+    ("playbook", "", unread),
+    ("opponent", `{"matches":21}`, no_opponent),
+    ("opponent", `{"faces_pasted":true,"pasted":{"name":"X","seen":{"zones":[]}}}`, no_opponent),
+    ("opponent", `{"made_up_team":"hoo`, no_opponent),
+  )
+  tab = open_with(key, saved)
+  expect notices(tab) == [said]
+
+  // Both are saved over, and the notice and the damaged text outlast that.
+  tab.click("Clear")
+  tab.click("Never")
+  wait(1h)
+  expect notices(tab) == [said] and tab.stored(:local, "{key}.unread") == saved
+  tab.reload()
+  expect notices(tab) == []
+}
+
+test "there's no notice on a first visit, or while every plan is sound" {
+  (here, other) = (open_tab("/"), open_tab("/"))
+  expect notices(here) == []
+  other.click("Copy this plan")
+  other.click("Never")
+  expect notices(here) == [] and notices(other) == []
+  saved = here.stored(:local, "playbook") else panic("the playbook wasn't saved")
+  here.store(:local, "playbook", saved.replace(`"open_at":3`, `"open_at":4`))
+  here.reload()
+  expect notices(here) == [] and listed(here).size == 4
+}
+
+test "two tabs that are open when a plan is damaged each say so once, and keep the sound plans" {
+  tabs = [open_with("playbook", weeks_work(2).replace(`"budget":2,`, `"budget":3,`)), open_tab("/")]
+  tabs[0].store(:local, "playbook", weeks_work(2))
+  for tab in tabs { paint(tab, "Screen", "E3") }
+  for tab in tabs {
+    expect notices(tab) == ["The saved plans were partly damaged, so 1 plan was left out."]
+    expect listed(tab) == ["Saturday: 2 of 24", "Late lead: 5 of 24"]
+  }
 }
