@@ -74,7 +74,10 @@ test "where the text is cut off, the plans before the cut load" {
   expect listed(open_with("playbook", weeks_work(2).first_bytes(size))) == loaded
 }
 
-fn notices(tab: BrowserTab) -> List<Text> { tab.texts(css("[data-kind=warning]")) }
+// The × is the button that dismisses one.
+fn notices(tab: BrowserTab) -> List<Text> {
+  tab.texts(css("[data-kind=warning]")).map(text => text.replace(" ×", ""))
+}
 
 test "a notice says that a plan was left out, and stays until it's dismissed" {
   tab = open_with("playbook", weeks_work(2))

@@ -16,6 +16,7 @@ test "every sound plan is read as it was saved, and no other is" (
 
   book = sound_plans(text)
   expect (book is none) == sound.is_empty()
+  expect (explain(text) is none) == (sound.size == samples.size and not sound.is_empty())
   if book is some(found) { expect found.entries == sound and found.open_at == opened }
 }
 
@@ -45,6 +46,7 @@ test "wherever the text is cut off, just the plans before the cut are read" {
   for size in 0..=text.size {
     whole = spans.count(((_, end)) => end <= size)
     expect (sound_plans(text.first_bytes(size))?.entries else []) == awkward_entries()[..whole]
+    expect (explain(text.first_bytes(size)) is none) == (size == text.size)
   }
 }
 

@@ -1,5 +1,4 @@
 // The playbook, which is saved in the browser, and its history for Undo.
-import json
 import storage
 import extra/undo
 import widgets/toasts
@@ -32,10 +31,13 @@ pub live can_redo = @history.can_redo()
 
 task check_first_load { check_for_damage() }
 
-// The slot sets text aside under this key only if it can read none of it.
 fn check_for_damage() {
   text = Storage.get(:local, saved_key) else return
-  if json.try_decode<Playbook>(text) is none { _ = Storage.set(:local, "{saved_key}.unread", text) }
+  notice = salvage.explain(text) else return
+  toasts.show(notice, kind: :warning, duration: 0s)
+
+  // The slot sets text aside under this key only if it can read none of it.
+  _ = Storage.set(:local, "{saved_key}.unread", text)
 }
 
 // A gesture is a run of changes, such as a stroke, that Undo takes back together.

@@ -1,6 +1,7 @@
 // The opponent that every plan is up against, which is saved in the browser.
 import json { Json }
 import storage
+import widgets/toasts
 import ../rules/counts { Counts }
 import ../rules/made_up { Matches, Team }
 import ../rules/opponent { Opponent, Reading }
@@ -28,6 +29,13 @@ pub live pasted: Pasted? = if @choice.faces_pasted { @choice.pasted } else { non
 pub live title: Text = @pasted?.name else @choice.made_up_team.title
 pub live seen = @pasted?.seen else made_up.scout(@choice.made_up_team, @choice.matches)
 pub live team = Opponent(@seen, @choice.reading)
+
+task report_damage {
+  run while @saved.is_unreadable
+
+  notice = "The saved opponent couldn't be read, so you're up against {@title}."
+  toasts.show(notice, kind: :warning, duration: 0s)
+}
 
 // With none, it's the pasted opponent that's faced.
 pub fn face(made_up_team: Team?) {
