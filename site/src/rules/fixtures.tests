@@ -50,5 +50,12 @@ pub fn simple_team(reading: opponent.Reading) -> Opponent {
   }
 
   starts = pitch.zones.map(start => if start == zone("A3") { 1.0 } else { 0.0 })
-  Opponent { habits, starts, reading }
+
+  // Every pass has been seen twice, so it's the habits alone that decide a route.
+  var seen = Counts()
+  for from in pitch.zones {
+    for to in pitch.zones { _ = seen.record(from, :pass(to), 2) }
+  }
+
+  Opponent { seen, habits, starts, reading }
 }

@@ -15,14 +15,14 @@ pub table Reading | label: Str   | strength: F64 {
   ruthless        | "Ruthlessly" | 2.0
 }
 
-// Both lists have an entry for each zone.
-pub data Opponent { habits: List<Habit>, starts: List<F64>, reading: Reading }
+// Both lists have an entry for each zone, and are estimated from what was seen.
+pub data Opponent { seen: Counts, habits: List<Habit>, starts: List<F64>, reading: Reading }
 
 pub fn Opponent.new(seen: Counts, reading: Reading) -> Opponent {
   typical_starts = style.typical.starts()
   starts = pitch.zones.map(zone => blend(F64(seen.zones[zone].starts), typical_starts[zone]))
   habits = pitch.zones.map(zone => estimate_habit(seen, zone))
-  Opponent { habits, starts: scaled_to(1.0, starts), reading }
+  Opponent { seen, habits, starts: scaled_to(1.0, starts), reading }
 }
 
 fn blend(count: F64, typical_share: F64) -> F64 { count + borrowed_actions * typical_share }

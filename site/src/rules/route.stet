@@ -4,6 +4,7 @@ import ./chances { fraction }
 import ./defense { Chain }
 import ./opponent { Opponent }
 import ./pitch { Zone }
+import ./style
 
 // A route keeps to passes that are at least this share of a team's habit in a zone. Every pass
 // makes a route less likely, so otherwise one freak ball over the whole pitch would always win.
@@ -14,6 +15,12 @@ pub data Route { stops: List<Zone>, chance: F64 }
 
 // This is Dijkstra's search, with chances that multiply in place of lengths that add.
 pub fn most_dangerous(team: Opponent, chain: Chain, start: Zone) -> Route {
+  // No route rests on a pass that was seen only once, and that a typical team rarely plays.
+  claim every i in 1..result.stops.size {
+    (from, to) = (result.stops[i - 1], result.stops[i])
+    team.seen.zones[from].passes[to] >= 2 or style.typical.habit(from).passes[to] >= 0.02
+  }
+
   var reach = List.filled(pitch.zone_count, 0.0)
   var passer: List<Zone?> = List.filled(pitch.zone_count, none)
   var unsettled = pitch.zones

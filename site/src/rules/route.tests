@@ -1,3 +1,4 @@
+import ./counts { Counts }
 import ./fixtures { plan_from, plan_of, simple_team, zone }
 import ./made_up
 import ./opponent { Opponent }
@@ -33,12 +34,20 @@ test "a freak pass is no part of a route, but a regular one is" {
   expect unopposed(team, "A3").stops.map(pitch.name) == ["A3", "H3"]
 }
 
+// The zones that a route may pass to from one.
+fn allowed_passes(seen: Counts, team: Opponent, from: Zone) -> List<Zone> {
+  typical = style.typical.habit(from)
+  pitch.zones
+    .filter(to => team.habits[from].passes[to] >= 0.02)
+    .filter(to => seen.zones[from].passes[to] >= 2 or typical.passes[to] >= 0.02)
+}
+
 // The best chance from each zone, by improving every guess until none can change.
-fn best_chances(team: Opponent, chain: Chain) -> List<F64> {
+fn best_chances(allowed: [List<Zone>], chain: Chain) -> List<F64> {
   var best = pitch.zones.map(from => chain.goal_chance(from))
   for _ in 0..pitch.zone_count {
     for from in pitch.zones {
-      for to in pitch.zones.filter(to => team.habits[from].passes[to] >= 0.02) {
+      for to in allowed[from] {
         best[from] = max(best[from], F64(chain.steps[from].passes[to]) / 1e6 * best[to])
       }
     }
@@ -47,21 +56,40 @@ fn best_chances(team: Opponent, chain: Chain) -> List<F64> {
   best
 }
 
+fn expect_best_allowed_route(seen: Counts, dabs: [(Zone, Tactic)], start: Zone) {
+  team = Opponent(seen, :sharp)
+  chain = Chain(team, plan_from(dabs))
+  allowed = pitch.zones.map(from => allowed_passes(seen, team, from))
+  Route { stops, chance } = most_dangerous(team, chain, start)
+  var along_stops = chain.goal_chance(stops[stops.size - 1])
+  for i in 1..stops.size {
+    expect allowed[stops[i - 1]].has(stops[i])
+    along_stops *= F64(chain.steps[stops[i - 1]].passes[stops[i]]) / 1e6
+  }
+
+  expect stops[0] == start and (along_stops / chance).is_near(1.0, 1e-9)
+  expect (best_chances(allowed, chain)[start] / chance).is_near(1.0, 1e-9)
+}
+
 test "no route is likelier to score than the one that's found" (
   scouted: made_up.Team,
   dabs: [(Zone, Tactic)],
   start: Zone,
 ) {
-  team = Opponent(made_up.scout(scouted, 1), :sharp)
-  chain = Chain(team, plan_from(dabs))
-  Route { stops, chance } = most_dangerous(team, chain, start)
-  var along_stops = chain.goal_chance(stops[stops.size - 1])
-  for i in 1..stops.size {
-    along_stops *= F64(chain.steps[stops[i - 1]].passes[stops[i]]) / 1e6
+  expect_best_allowed_route(made_up.scout(scouted, 1), dabs, start)
+}
+
+test "a thin record has a route too, which is the best of those with no freak pass" (
+  sightings: [(Zone, Bool)],
+  dabs: [(Zone, Tactic)],
+  start: Zone,
+) {
+  var seen = Counts()
+  for (to, is_twice) in sightings {
+    _ = seen.record(start, :pass(to), if is_twice { 2 } else { 1 })
   }
 
-  expect stops[0] == start and (along_stops / chance).is_near(1.0, 1e-9)
-  expect (best_chances(team, chain)[start] / chance).is_near(1.0, 1e-9)
+  expect_best_allowed_route(seen, dabs, start)
 }
 
 test "a pass stays regular however much the plan puts them off it" {
