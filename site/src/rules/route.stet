@@ -10,11 +10,25 @@ import ./style
 // makes a route less likely, so otherwise one freak ball over the whole pitch would always win.
 pub const regular_pass = 0.02
 
+// Where a zone has few actions, one freak ball is that share. So it must also have been seen this
+// often, or be regular for a typical team.
+const enough_sightings = 2
+
+fn is_regular(team: Opponent, from: Zone, to: Zone) -> Bool {
+  team.habits[from].passes[to] >= regular_pass
+    and (team.seen.zones[from].passes[to] >= enough_sightings
+      or style.typical.habit(from).passes[to] >= regular_pass)
+}
+
 // The shot is taken from the last stop. `chance` is that of this very route, goal included.
 pub data Route { stops: List<Zone>, chance: F64 }
 
 // This is Dijkstra's search, with chances that multiply in place of lengths that add.
 pub fn most_dangerous(team: Opponent, chain: Chain, start: Zone) -> Route {
+  claim every i in 1..result.stops.size {
+    team.habits[result.stops[i - 1]].passes[result.stops[i]] >= 0.02
+  }
+
   // No route rests on a pass that was seen only once, and that a typical team rarely plays.
   claim every i in 1..result.stops.size {
     (from, to) = (result.stops[i - 1], result.stops[i])
@@ -26,9 +40,13 @@ pub fn most_dangerous(team: Opponent, chain: Chain, start: Zone) -> Route {
   var unsettled = pitch.zones
   reach[start] = 1.0
   while unsettled.max_by(zone => reach[zone]) is some(from) {
+    invariant are_regular(team, passer)
+
     unsettled.retain(zone => zone != from)
     for to in unsettled {
-      if team.habits[from].passes[to] < regular_pass { continue }
+      invariant are_regular(team, passer)
+
+      if not is_regular(team, from, to) { continue }
       through = reach[from] * fraction(chain.steps[from].passes[to])
       if through > reach[to] { (reach[to], passer[to]) = (through, from) }
     }
@@ -41,8 +59,22 @@ pub fn most_dangerous(team: Opponent, chain: Chain, start: Zone) -> Route {
   Route { stops: trace_back(passer, shooter), chance }
 }
 
+spec fn are_regular(team: Opponent, passer: [Zone?]) -> Bool {
+  passer.size == pitch.zone_count and every to: Zone {
+    if passer[to] is some(from) { is_regular(team, from, to) }
+  }
+}
+
 fn trace_back(passer: [Zone?], shooter: Zone) -> List<Zone> {
+  proved require passer.size == pitch.zone_count
+  claim every i in 1..result.size { passer[result[i]] == result[i - 1] }
+
   var stops: List<Zone> = [shooter]
-  while passer[stops[0]] is some(before) { stops.insert(0, before) }
+  while passer[stops[0]] is some(before) {
+    invariant every i in 1..stops.size { passer[stops[i]] == stops[i - 1] }
+
+    stops.insert(0, before)
+  }
+
   stops
 }

@@ -32,7 +32,7 @@ pub view Guide(on.close) {
     <h3>"How far to trust it"</h3>
     <p>
       "Each zone's counts are blended with {opponent.borrowed_actions.to_fixed(0)} actions of a typical team, and a zone with under {counts.enough_actions} of its own is hatched and has a question mark. "
-      "A route uses only passes that are at least 2% of their usual play from a zone. "
+      "A route uses only passes that are at least 2% of their usual play from a zone, and that were either recorded at least twice or are at least 2% of a typical team's play from there. "
       "The effects and the shots' quality are plausible guesses, and aren't fitted to real matches."
     </p>
     <h3>"Keys"</h3>

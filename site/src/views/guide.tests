@@ -38,5 +38,9 @@ test "the guide gives the effects that the model has" {
   expect effects[1].starts_with("Cuts out {cut_out} of the passes")
   expect effects[2]
     == "Makes a forward pass {forward} less tempting and a shot {shot} worse, but wins the ball {wins} less often."
-  expect tab.has_text(role(:dialog), "at least {figures.percent(route.regular_pass, places: 0)} of")
+  regular = figures.percent(route.regular_pass, places: 0)
+  expect tab.has_text(
+    role(:dialog),
+    "at least {regular} of their usual play from a zone, and that were either recorded at least twice or are at least {regular} of a typical team's",
+  )
 }
