@@ -55,3 +55,14 @@ test "an opponent that's chosen in another tab is the one for every plan here to
   expect goals_in_table(here) == goals_in_table(other) and goals_in_table(here) != before
   expect text_of(here, "#outcome dd") == text_of(other, "#outcome dd")
 }
+
+const starts_note = "No starts were given, so a typical team's are assumed."
+
+test "a note says that typical starts are assumed, just when the starts total zero" {
+  tab = open_tab("/")
+  expect not tab.has_text(css("#evidence"), starts_note)
+  for (row, is_assumed) in [("", true), ("start,A3,0", true), ("start,A3,20", false)] {
+    paste_counts(tab, "A3,B3,40\nG3,shot,5\nG3,lost,9\n{row}")
+    expect tab.has_text(css("#evidence"), starts_note) == is_assumed
+  }
+}
