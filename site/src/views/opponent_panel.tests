@@ -66,3 +66,22 @@ test "a note says that typical starts are assumed, just when the starts total ze
     expect tab.has_text(css("#evidence"), starts_note) == is_assumed
   }
 }
+
+test "there's a note for each kind of row that a sheet lacks, and for no other" {
+  var sheet = "A3,B3,40\n", notes = ""
+  for (row, note) in [
+    ("G3,shot", "No shots were given, so typical rates are assumed."),
+    ("C1,lost", "No turnovers were given, so typical rates are assumed."),
+    ("start,H5", starts_note),
+  ] {
+    count = each(0, 1)
+    sheet.add("{row},{count}\n")
+    if count == 0 { notes.add(" {note}") }
+  }
+
+  tab = open_tab("/")
+  paste_counts(tab, sheet)
+  expect text_of(tab, "#evidence").ends_with("of their touches.{notes}")
+  tab.type("Opponent", "Northgate Athletic")
+  expect text_of(tab, "#evidence").ends_with("of their touches.")
+}
