@@ -61,6 +61,7 @@ pub fn Counts.record(edit self, zone: Zone, event: Event, times: u32) -> Bool {
 pub fn Counts.actions(self) -> Int { @zones.sum(seen => seen.actions()) }
 pub fn Counts.has_shots(self) -> Bool { @zones.any(seen => seen.shots > 0) }
 pub fn Counts.has_losses(self) -> Bool { @zones.any(seen => seen.losses > 0) }
+pub fn Counts.has_starts(self) -> Bool { @zones.any(seen => seen.starts > 0) }
 
 pub fn Counts.is_uncertain(self, zone: Zone) -> Bool {
   spec seen = @zones[zone]

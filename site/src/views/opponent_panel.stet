@@ -62,5 +62,6 @@ view Evidence() {
     }
     if not scouting.seen.has_shots() { " No shots were given, so typical rates are assumed." }
     if not scouting.seen.has_losses() { " No turnovers were given, so typical rates are assumed." }
+    if not scouting.seen.has_starts() { " No starts were given, so a typical team's are assumed." }
   </p>
 }
