@@ -119,3 +119,11 @@ test "painting and Undo go on when the storage is full or damaged, and are saved
   tab.reload()
   expect painted(tab, "press") == "A1 A2 A4"
 }
+
+test "a budget of 20.5, or an empty one, is refused as 121 is" {
+  tab = open_tab("/")
+  tab.type("Budget", each("20.5", ""))
+  tab.press("enter")
+  expect text_of(tab, "#hint") == "A budget is a whole number from 0 to 120."
+  expect text_of(tab, "#effort-left") == "11 left of" and tab.value("Budget") == "24"
+}
