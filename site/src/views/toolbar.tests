@@ -127,3 +127,33 @@ test "a budget of 20.5, or an empty one, is refused as 121 is" {
   expect text_of(tab, "#hint") == "A budget is a whole number from 0 to 120."
   expect text_of(tab, "#effort-left") == "11 left of" and tab.value("Budget") == "24"
 }
+
+test "whatever is entered, the field shows the real budget, and a refusal is explained" {
+  set_time_limit(2m)
+  way_out = each("enter", "tab", "stroke")
+  tab = open_tab("/")
+  tab.click("Inspect")
+  var budget = 24
+  for (typed, taken) in [
+    ("20.5", none),
+    ("20.5", none),
+    ("30", some(30)),
+    ("", none),
+    ("-", none),
+    ("020", some(20)),
+    ("20.0", none),
+    ("1e", none),
+    ("120", some(120)),
+    ("0.5", none),
+    ("121", none),
+    ("99999999999999999999", none),
+  ] {
+    tab.type("Budget", typed)
+    if way_out == "stroke" { tab.click(zone("A1")) } else { tab.press(way_out) }
+    budget = taken else budget
+    expect tab.value("Budget") == "{budget}"
+    expect text_of(tab, "#effort-left") == "{budget - 13} left of"
+    expect (text_of(tab, "#hint") == "A budget is a whole number from 0 to 120.") == (taken is none)
+    tab.click("Inspect")
+  }
+}
