@@ -78,9 +78,11 @@ fn apply(using: Tool, zone: Zone, gesture: Int? = none) {
   plans.set_plan(changed, gesture: gesture)
 }
 
-pub fn set_budget(points: Int) {
+fn parse_budget(typed: Str) -> plan.Budget? { plan.Budget.of(try typed.to_int()) }
+
+pub fn set_budget(typed: Str) {
   @refusal = none
-  budget = plan.Budget.of(points) else {
+  budget = parse_budget(typed) else {
     @refusal = "A budget is a whole number from 0 to {plan.max_budget}."
     return
   }

@@ -71,12 +71,13 @@ view BudgetMeter() {
         <i style.flex-grow="{plans.open.left()}"></i>
       </div>
     </div>
+    // The value is text, since a number's handler isn't run for an entry that doesn't read as one.
     <input
       type="number"
       aria-label="Budget"
       data-tip="Budget, in points of effort"
       step="1"
-      value={Int(plans.open.budget)}
+      value="{plans.open.budget}"
       on.change={brush.set_budget(value)}
     />
   </div>
