@@ -1,5 +1,5 @@
 // An uncertain zone is marked wherever the page gives a reading of it, and no other zone is.
-import test_tabs { BrowserTab, css, role }
+import test_tabs { BrowserTab, css, open_tab, role }
 import ./driver { open_cleared, paint, paste_counts, text_of, zone }
 import ./rules/pitch
 
@@ -23,12 +23,32 @@ fn open_with_thin_record(thin: Str) -> BrowserTab {
 
 fn should_be_marked(name: Str, thin: Str) -> Bool { name == thin or not recorded.has(name) }
 
+// Selects what's drawn with thin white stripes of this opacity, this many pixels apart. The style
+// is matched as Chromium writes it out.
+fn hatched(opacity: Str, gap: Int) -> Text {
+  white = "rgba(255, 255, 255, {opacity})"
+  stripes = "135deg, {white} 0px, {white} 1px, transparent 1px, transparent {gap}px"
+  "[style*=': repeating-linear-gradient({stripes})']"
+}
+
+const hatched_zone = hatched("0.15", 8)
+const hatched_chip = hatched("0.2", 5)
+const hatched_key = hatched("0.5", 4)
+
+test "on a first visit A5 is hatched and A4 isn't, and the legend shows the hatching" {
+  tab = open_tab("/")
+  expect tab.is_visible(css("#zone-A5{hatched_zone}"))
+  expect tab.attribute(zone("A4"), "style") is none
+  expect tab.is_visible(css(".legend .hatch{hatched_key}"))
+}
+
 // Checks the zones that a part of the page names, and that the right ones are hatched and have a
 // question mark.
 fn expect_names(tab: BrowserTab, part: Str, names: [Str], thin: Str) {
   marked = names.map(name => if should_be_marked(name, thin) { "{name}?" } else { Text(name) })
   expect tab.texts(css("{part} .zone-chip")) == marked
   expect tab.texts(css("{part} .zone-chip.uncertain")) == marked.filter(name => name.ends_with("?"))
+  expect tab.texts(css("{part} {hatched_chip}")) == marked.filter(name => name.ends_with("?"))
 }
 
 test "both routes, the ball wins and the open spaces mark a zone with 29 actions, and not 30" {
@@ -61,6 +81,7 @@ test "on every map, just the uncertain zones are hatched, have a question mark a
     figures = tab.texts(css(".zone .figure"))
     expect pitch.zones.filter(at => figures[at].ends_with("?")).map(pitch.name) == uncertain
     expect names.filter(name => tab.count(css("#zone-{name}.uncertain")) == 1) == uncertain
+    expect names.filter(name => tab.is_visible(css("#zone-{name}{hatched_zone}"))) == uncertain
     expect names.filter(name => tab.name_of(zone(name)).ends_with(", uncertain")) == uncertain
   }
 }
@@ -85,9 +106,11 @@ test "the marks follow the opponent" {
   tab.hover("Erase")
   expect text_of(tab, "#zone-card .zone-chip") == "A3?"
   expect tab.name_of(zone("A3")).ends_with(", uncertain")
+  expect tab.is_visible(css("#zone-A3{hatched_zone}"))
   tab.type("Opponent", "Harbor Wanderers")
   expect text_of(tab, "#zone-card .zone-chip") == "A3"
   expect not tab.name_of(zone("A3")).contains("uncertain")
+  expect not tab.is_visible(css("#zone-A3{hatched_zone}"))
 }
 
 test "the count of uncertain zones is exact, down to the last one" {

@@ -13,7 +13,3 @@ p { margin: 0; color: var(--muted-foreground); font-size: 0.85rem }
   font-size: 0.88rem;
   text-align: center;
 }
-
-.zone-chip.uncertain {
-  background-image: repeating-linear-gradient(135deg, rgb(255 255 255 / 0.2) 0 1px, transparent 1px 5px);
-}

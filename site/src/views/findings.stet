@@ -3,6 +3,7 @@ import ../rules/figures
 import ../rules/pitch { Zone }
 import ../state/board
 import ../state/scouting
+import ./hatching
 
 pub view Findings() {
   live spaces = board.analysis.open_spaces()
@@ -39,7 +40,12 @@ pub view Findings() {
 pub view ZoneChip(zone: Zone) {
   live is_uncertain = scouting.seen.is_uncertain(zone)
 
-  <b class="zone-chip" class.uncertain={@is_uncertain} data-tip={pitch.describe(zone)}>
+  <b
+    class="zone-chip"
+    class.uncertain={@is_uncertain}
+    style.background-image={if @is_uncertain { hatching.on_chip } else { none }}
+    data-tip={pitch.describe(zone)}
+  >
     {pitch.name(zone)} if @is_uncertain { "?" }
   </b>
 }

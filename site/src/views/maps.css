@@ -27,7 +27,6 @@
   width: 0.9rem;
   height: 0.9rem;
   border: 1px solid rgb(255 255 255 / 0.3);
-  background: repeating-linear-gradient(135deg, rgb(255 255 255 / 0.5) 0 1px, transparent 1px 4px);
 }
 
 .gap { width: 0.9rem; height: 0.9rem; border: 1.5px dashed var(--threat); border-radius: 3px }

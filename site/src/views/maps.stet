@@ -5,6 +5,7 @@ import ../rules/heat_map { HeatMap }
 import ../state/board
 import ./balls { WatchButton }
 import ./field
+import ./hatching
 import ./stage { Stage }
 import ./verdict { Headline }
 
@@ -47,7 +48,10 @@ view Legend(map: HeatMap) {
       </svg>
       {map.high}
     </span>
-    <span class="key"><i class="hatch"></i>"Uncertain: under {counts.enough_actions} actions"</span>
+    <span class="key">
+      <i class="hatch" style.background={hatching.in_legend}></i>
+      "Uncertain: under {counts.enough_actions} actions"
+    </span>
     <span class="key"><i class="gap"></i>"Exposed by a press"</span>
     <span class="key"><i class="line"></i>"Worst route"</span>
     <span class="key"><i class="line former"></i>"Before paint"</span>

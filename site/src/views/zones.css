@@ -16,10 +16,6 @@
   cursor: crosshair;
 }
 
-.zone.uncertain {
-  background: repeating-linear-gradient(135deg, rgb(255 255 255 / 0.15) 0 1px, transparent 1px 8px);
-}
-
 .figure {
   position: absolute;
   top: 11%;

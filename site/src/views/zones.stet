@@ -6,6 +6,7 @@ import ../state/board
 import ../state/brush
 import ../state/plans
 import ../state/scouting
+import ./hatching
 import ./paint
 
 const main_button = 0
@@ -56,6 +57,7 @@ view ZoneButton(zone: Zone) {
     id="zone-{pitch.name(zone)}"
     class="plain zone"
     class.uncertain={@is_uncertain}
+    style.background={if @is_uncertain { hatching.on_pitch } else { none }}
     aria-label={spoken(zone, @is_uncertain, @is_exposed)}
     tabindex={if zone == @tab_stop { 0 } else { -1 }}
     on.pointerdown={press(zone, event)}
