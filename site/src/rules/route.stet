@@ -4,7 +4,7 @@ import ./chances { fraction }
 import ./defense { Chain }
 import ./opponent { Opponent }
 import ./pitch { Zone }
-import ./style
+import ./style { Habit }
 
 // A route keeps to passes that are at least this share of a team's habit in a zone. Every pass
 // makes a route less likely, so otherwise one freak ball over the whole pitch would always win.
@@ -14,10 +14,9 @@ pub const regular_pass = 0.02
 // often, or be regular for a typical team.
 const enough_sightings = 2
 
-fn is_regular(team: Opponent, from: Zone, to: Zone) -> Bool {
+fn is_regular(team: Opponent, from: Zone, to: Zone, typical: Habit) -> Bool {
   team.habits[from].passes[to] >= regular_pass
-    and (team.seen.zones[from].passes[to] >= enough_sightings
-      or style.typical.habit(from).passes[to] >= regular_pass)
+    and (team.seen.zones[from].passes[to] >= enough_sightings or typical.passes[to] >= regular_pass)
 }
 
 // The shot is taken from the last stop. `chance` is that of this very route, goal included.
@@ -43,10 +42,11 @@ pub fn most_dangerous(team: Opponent, chain: Chain, start: Zone) -> Route {
     invariant are_regular(team, passer)
 
     unsettled.retain(zone => zone != from)
+    typical = style.typical.habit(from)
     for to in unsettled {
       invariant are_regular(team, passer)
 
-      if not is_regular(team, from, to) { continue }
+      if not is_regular(team, from, to, typical) { continue }
       through = reach[from] * fraction(chain.steps[from].passes[to])
       if through > reach[to] { (reach[to], passer[to]) = (through, from) }
     }
@@ -61,7 +61,7 @@ pub fn most_dangerous(team: Opponent, chain: Chain, start: Zone) -> Route {
 
 spec fn are_regular(team: Opponent, passer: [Zone?]) -> Bool {
   passer.size == pitch.zone_count and every to: Zone {
-    if passer[to] is some(from) { is_regular(team, from, to) }
+    if passer[to] is some(from) { is_regular(team, from, to, style.typical.habit(from)) }
   }
 }
 
