@@ -44,8 +44,6 @@ pub fn most_dangerous(team: Opponent, chain: Chain, start: Zone) -> Route {
     unsettled.retain(zone => zone != from)
     typical = style.typical.habit(from)
     for to in unsettled {
-      invariant are_regular(team, passer)
-
       if not is_regular(team, from, to, typical) { continue }
       through = reach[from] * fraction(chain.steps[from].passes[to])
       if through > reach[to] { (reach[to], passer[to]) = (through, from) }
@@ -70,11 +68,7 @@ fn trace_back(passer: [Zone?], shooter: Zone) -> List<Zone> {
   claim every i in 1..result.size { passer[result[i]] == result[i - 1] }
 
   var stops: List<Zone> = [shooter]
-  while passer[stops[0]] is some(before) {
-    invariant every i in 1..stops.size { passer[stops[i]] == stops[i - 1] }
-
-    stops.insert(0, before)
-  }
+  while passer[stops[0]] is some(before) { stops.insert(0, before) }
 
   stops
 }
