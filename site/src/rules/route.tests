@@ -1,5 +1,5 @@
 import ./counts { Counts }
-import ./fixtures { plan_from, plan_of, simple_team, zone }
+import ./fixtures { counts_of, plan_from, plan_of, simple_team, zone }
 import ./made_up
 import ./opponent { Opponent }
 import ./plan { Tactic }
@@ -56,7 +56,8 @@ fn best_chances(allowed: [List<Zone>], chain: Chain) -> List<F64> {
   best
 }
 
-fn expect_best_allowed_route(seen: Counts, dabs: [(Zone, Tactic)], start: Zone) {
+// Checks the route that's found against the slow search, and returns its chance.
+fn checked_chance(seen: Counts, dabs: [(Zone, Tactic)], start: Zone) -> F64 {
   team = Opponent(seen, :sharp)
   chain = Chain(team, plan_from(dabs))
   allowed = pitch.zones.map(from => allowed_passes(seen, team, from))
@@ -67,8 +68,9 @@ fn expect_best_allowed_route(seen: Counts, dabs: [(Zone, Tactic)], start: Zone) 
     along_stops *= F64(chain.steps[stops[i - 1]].passes[stops[i]]) / 1e6
   }
 
-  expect stops[0] == start and (along_stops / chance).is_near(1.0, 1e-9)
-  expect (best_chances(allowed, chain)[start] / chance).is_near(1.0, 1e-9)
+  expect stops[0] == start and (along_stops - chance).abs() <= chance * 1e-9
+  expect (best_chances(allowed, chain)[start] - chance).abs() <= chance * 1e-9
+  chance
 }
 
 test "no route is likelier to score than the one that's found" (
@@ -76,10 +78,10 @@ test "no route is likelier to score than the one that's found" (
   dabs: [(Zone, Tactic)],
   start: Zone,
 ) {
-  expect_best_allowed_route(made_up.scout(scouted, 1), dabs, start)
+  expect checked_chance(made_up.scout(scouted, 1), dabs, start) > 0.0
 }
 
-test "a thin record has a route too, which is the best of those with no freak pass" (
+test "a thin record's route is the best of those with no freak pass" (
   sightings: [(Zone, Bool)],
   dabs: [(Zone, Tactic)],
   start: Zone,
@@ -89,7 +91,13 @@ test "a thin record has a route too, which is the best of those with no freak pa
     _ = seen.record(start, :pass(to), if is_twice { 2 } else { 1 })
   }
 
-  expect_best_allowed_route(seen, dabs, start)
+  chance = checked_chance(seen, dabs, start)
+  if sightings.size <= 10 { expect chance > 0.0 }
+}
+
+test "there's no route from a zone whose only regular pass stays in it" {
+  seen = counts_of([("B1", :pass(zone("A1")), 1), ("B1", :pass(zone("B1")), 73)])
+  expect checked_chance(seen, [], zone("B1")) == 0.0
 }
 
 test "a pass stays regular however much the plan puts them off it" {
