@@ -83,6 +83,6 @@ pub fn write(seen: Counts) -> Text {
   text
 }
 
-fn add_row(edit text: Text, from: Str, to: Str, count: u32) {
+fn add_row(edit text: Text, from: Str, to: Str, count: Int) {
   if count > 0 { text.add("{from},{to},{count}\n") }
 }

@@ -8,17 +8,20 @@ pub const enough_actions = 30
 // A start is a possession that began in the zone. It isn't an action.
 pub type Event = pass(to: Zone) | shot | loss | start
 
-pub data ZoneCounts { passes: [u32; zone_count], shots: u32, losses: u32, starts: u32 }
+// One match's count fits a u32, but the sum of several may not.
+pub type Count = Int where 0 <= it
+
+pub data ZoneCounts { passes: [Count; zone_count], shots: Count, losses: Count, starts: Count }
 
 pub type Counts { pub readonly zones: List<ZoneCounts> }
   claim @zones.size == zone_count
 
 pub Counts is Json
 
-pub fn ZoneCounts.passes_made(self) -> Int { @passes.sum(count => Int(count)) }
+pub fn ZoneCounts.passes_made(self) -> Int { @passes.sum() }
 pub fn ZoneCounts.actions(self) -> Int { @passes_made() + @shots + @losses }
 
-pub fn ZoneCounts.count_of(self, event: Event) -> u32 {
+pub fn ZoneCounts.count_of(self, event: Event) -> Count {
   match event {
     :pass(to) => @passes[to]
     :shot => @shots
@@ -47,7 +50,8 @@ pub fn Counts.record(edit self, zone: Zone, event: Event, times: u32) -> Bool {
     }
   }
 
-  total = @zones[zone].count_of(event).checked_add(times) else return false
+  total = @zones[zone].count_of(event) + times
+  if total > u32.max_value() { return false }
   match event {
     :pass(to) => @zones[zone].passes[to] = total
     :shot => @zones[zone].shots = total
@@ -56,6 +60,36 @@ pub fn Counts.record(edit self, zone: Zone, event: Event, times: u32) -> Bool {
   }
 
   true
+}
+
+pub fn Counts.add(edit self, more: Counts) {
+  claim every zone: Zone {
+    every event: Event {
+      @zones[zone].count_of(event)
+        == old @zones[zone].count_of(event) + more.zones[zone].count_of(event)
+    }
+  }
+
+  for zone in 0..zone_count { @zones[zone].add(more.zones[zone]) }
+}
+
+fn ZoneCounts.add(edit self, more: ZoneCounts) {
+  claim every event: Event {
+    @count_of(event) == old @count_of(event) + more.count_of(event)
+  }
+
+  for to in 0..zone_count { @passes[to] += more.passes[to] }
+  @shots += more.shots
+  @losses += more.losses
+  @starts += more.starts
+}
+
+// Whether `record` could have made these. Saved counts are held to this, so that no sum overflows.
+pub fn Counts.fit_a_match(self) -> Bool {
+  @zones.all(here => {
+    max(here.shots, max(here.losses, here.starts)) <= u32.max_value()
+      and here.passes.all(count => count <= u32.max_value())
+  })
 }
 
 pub fn Counts.actions(self) -> Int { @zones.sum(seen => seen.actions()) }

@@ -24,12 +24,24 @@ fn style_of(team: Team) -> Style {
   }
 }
 
-// The same team always plays the same matches, so scouting another adds to the earlier counts.
 pub fn scout(team: Team, matches: Matches) -> Counts {
+  var seen = Counts()
+  for one in play(team, matches) { seen.add(one) }
+  seen
+}
+
+// The same team always plays the same matches, so scouting another adds to the earlier ones.
+pub fn play(team: Team, matches: Matches) -> List<Counts> {
   habits = pitch.zones.map(zone => style_of(team).habit(zone))
   starts = style_of(team).starts()
-  var rng = random.new(Int(team)), seen = Counts()
-  for _ in 0..matches * possessions_per_match {
+  var rng = random.new(Int(team)), played = List<Counts>()
+  for _ in 0..matches { played.push(play_match(edit rng, habits, starts)) }
+  played
+}
+
+fn play_match(edit rng: random.Rng, habits: [Habit], starts: [F64]) -> Counts {
+  var seen = Counts()
+  for _ in 0..possessions_per_match {
     var zone = pick_zone(edit rng, starts)
     tally(edit seen, zone, :start)
     loop {
@@ -44,7 +56,7 @@ pub fn scout(team: Team, matches: Matches) -> Counts {
 }
 
 fn tally(edit seen: Counts, zone: Zone, event: Event) {
-  if not seen.record(zone, event, 1) { panic("a few matches overflowed a count") }
+  if not seen.record(zone, event, 1) { panic("a match overflowed a count") }
 }
 
 fn pick_action(edit rng: random.Rng, habit: Habit) -> Event {

@@ -52,3 +52,10 @@ test "from their left by our box, about a third of the wingers' passes are cross
   crosses = ["G3", "H3"].sum(name => Int(here.passes[fixtures.zone(name)]))
   expect (F64(crosses) / F64(here.passes_made())).is_near(0.33, 0.06)
 }
+
+test "each match has its own 100 possessions, and six add up to what they always did" {
+  played = play(:wingers, 6)
+  expect played.map(seen => seen.zones.sum(zone => zone.starts)) == List.filled(6, 100)
+  expect played[0] != played[1] and play(:wingers, 2) == played[..2]
+  expect played.sum(seen => seen.actions()) == 3413 and scout(:wingers, 6).actions() == 3413
+}

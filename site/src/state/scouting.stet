@@ -6,7 +6,7 @@ import ../rules/counts { Counts }
 import ../rules/made_up { Matches, Team }
 import ../rules/opponent { Opponent, Reading }
 
-pub data Pasted { name: Text, seen: Counts }
+pub data Pasted { name: Text, seen: Counts } where seen.fit_a_match()
 
 // Pasted counts are kept while a made-up team is on the board, so that they can be chosen again.
 pub data Choice {
