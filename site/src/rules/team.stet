@@ -1,0 +1,173 @@
+// A team that the analyst has scouted, and its matches.
+import json { Json }
+import unicode { name_key }
+import ./counts { Counts, Event }
+import ./pitch { Zone }
+
+// A team's matches are in order of their numbers, which are given out as they're added.
+pub data Match { name: Text, seen: Counts, is_ticked: Bool = true, number: Int = 0 }
+
+pub Match is Json
+
+pub type Team { pub readonly name: Text, pub readonly matches: List<Match> }
+  // There's always something to be up against.
+  claim any one in @matches { one.is_ticked }
+  // No match is there twice.
+  claim are_distinct(@matches)
+
+pub fn is_same_name(a: Str, b: Str) -> Bool { name_key(a) == name_key(b) }
+
+spec fn are_distinct(matches: [Match]) -> Bool {
+  every later in 0..matches.size {
+    every earlier in 0..later { not is_same_name(matches[earlier].name, matches[later].name) }
+  }
+}
+
+// Returns none if there are no matches. Two with one name are a mistake of the caller's.
+pub fn Team.of(name: Str, take matches: List<Match>) -> Team? {
+  claim (result is none) == (old matches).is_empty()
+  claim if result is some(team) {
+    team.name == name and team.matches == with_a_tick(old matches)
+  }
+
+  if matches.is_empty() { return none }
+  keys = matches.map(one => name_key(one.name))
+  for later in 0..keys.size {
+    if keys[..later].has(keys[later]) { panic("two matches have one name") }
+  }
+
+  if not matches.any(one => one.is_ticked) {
+    for edit one in matches { one.is_ticked = true }
+  }
+
+  Team { name, matches }
+}
+
+// If no tick is left, they're all ticked.
+spec fn with_a_tick(matches: [Match]) -> [Match] {
+  if any one in matches { one.is_ticked } {
+    matches
+  } else {
+    matches.map(one => Match { ..one, is_ticked: true })
+  }
+}
+
+pub fn Team.position_of(self, name: Str) -> Int? {
+  claim match result {
+    some(at) => 0 <= at < @matches.size and is_same_name(@matches[at].name, name)
+    none => every one in @matches { not is_same_name(one.name, name) }
+  }
+
+  @matches.find_where(one => is_same_name(one.name, name))
+}
+
+pub fn Team.ticked(self) -> List<Match> { @matches.filter(one => one.is_ticked) }
+
+pub fn Team.total(self) -> Counts {
+  // The opponent is exactly the sum of its ticked matches, each counted once.
+  claim every zone: Zone {
+    every event: Event {
+      result.zones[zone].count_of(event)
+        == @matches.sum(one => if one.is_ticked { one.seen.zones[zone].count_of(event) } else { 0 })
+    }
+  }
+
+  var sum = Counts()
+  for one in @matches {
+    if one.is_ticked { sum.add(one.seen) }
+  }
+
+  sum
+}
+
+// Adds a match, or replaces the counts of the one that has its name. Either way it's ticked.
+pub fn Team.put(edit self, name: Str, seen: Counts) {
+  spec before = old @matches
+  claim @name == old @name
+  claim @matches.size == before.size + if old @position_of(name) is none { 1 } else { 0 }
+  claim any one in @matches {
+    is_same_name(one.name, name) and one.seen == seen and one.is_ticked
+  }
+
+  // No other match changes.
+  claim every at, one in before { is_same_name(one.name, name) or @matches[at] == one }
+
+  if @position_of(name) is some(at) {
+    @matches[at] = Match { ..@matches[at], seen, is_ticked: true }
+  } else {
+    @matches.push(Match { name, seen, number: @matches[@matches.size - 1].number + 1 })
+  }
+}
+
+// Returns none if that was its last match.
+pub fn Team.without(self, name: Str) -> Team? {
+  spec others = @matches.filter(one => not is_same_name(one.name, name))
+  claim (result is none) == others.is_empty()
+  claim if result is some(left) { left.name == @name and left.matches == with_a_tick(others) }
+
+  Team.of(@name, @matches.filter(one => not is_same_name(one.name, name)))
+}
+
+// The last tick can't be cleared.
+pub fn Team.set_tick(edit self, name: Str, is_ticked: Bool) {
+  spec before = old @matches
+  spec is_allowed = is_ticked
+    or any one in before { one.is_ticked and not is_same_name(one.name, name) }
+  claim @name == old @name and @matches.size == before.size
+  claim every at, one in before {
+    @matches[at]
+      == if is_allowed and is_same_name(one.name, name) { Match { ..one, is_ticked } } else { one }
+  }
+
+  at = @position_of(name) else return
+  if is_ticked or @matches.any(one => one.is_ticked and not is_same_name(one.name, name)) {
+    @matches[at].is_ticked = is_ticked
+  }
+}
+
+// A match that's been read from a sheet. Its name may be blank.
+pub data Arrival { name: Text, seen: Counts }
+
+// The names that a sheet's matches will have in a team, which may be new.
+pub fn names_for(team: Team?, arrivals: [Arrival]) -> List<Text> {
+  var taken = arrivals.map(arrival => arrival.name), names = List<Text>()
+  if team is some(known) { taken.append(known.matches.map(one => one.name)) }
+  for arrival in arrivals {
+    name = name_or_unused(arrival.name, taken)
+    taken.push(copy name)
+    names.push(name)
+  }
+
+  names
+}
+
+fn name_or_unused(typed: Str, taken: [Text]) -> Text {
+  claim if unicode.trim(typed).is_empty() {
+    every other in taken { not is_same_name(other, result) }
+  } else {
+    result == unicode.trim(typed)
+  }
+
+  if not unicode.trim(typed).is_empty() { return unicode.trim(typed) }
+  var number = 1
+  while taken.any(other => is_same_name(other, "Match {number}")) { number += 1 }
+  "Match {number}"
+}
+
+// Adds a sheet's matches to a team, or to a new one that has this name.
+pub fn with_arrivals(team: Team?, name: Str, arrivals: [Arrival]) -> Team {
+  require arrivals.size > 0
+
+  // A match that the sheet doesn't name is as it was, so one with a blank name replaces none.
+  claim if team is some(known) {
+    every at, one in known.matches {
+      (any arrival in arrivals { is_same_name(one.name, unicode.trim(arrival.name)) })
+        or result.matches.get(at) == one
+    }
+  }
+
+  names = names_for(team, arrivals)
+  var grown = team else Team { name, matches: [Match { name: names[0], seen: arrivals[0].seen }] }
+  for at, arrival in arrivals { grown.put(names[at], arrival.seen) }
+  grown
+}

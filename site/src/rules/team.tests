@@ -1,0 +1,51 @@
+import ./fixtures { counts_of }
+
+// A match that's known by its number of actions.
+fn arrival(name: Str, actions: u32) -> Arrival {
+  Arrival { name, seen: counts_of([("A1", :loss, actions)]) }
+}
+
+fn home_and_away() -> Team {
+  with_arrivals(none, "Rovers", [arrival("Home", 1), arrival("Away", 10)])
+}
+
+// As in "Home 1, (Away 10)", where Away isn't ticked.
+fn listed(team: Team?) -> Text {
+  found = team else return "gone"
+  found.matches
+    .map(one => {
+      words = "{one.name} {one.seen.actions()}"
+      if one.is_ticked { words } else { "({words})" }
+    })
+    .join(", ")
+}
+
+test "a blank name becomes the first that neither the team nor the sheet uses" {
+  var team = with_arrivals(none, "Rovers", [arrival(" \u{a0}", 1), arrival("match 3", 3)])
+  team = with_arrivals(team, "rovers", [arrival("", 4), arrival("MATCH 2", 2), arrival("", 5)])
+  expect listed(team) == "Match 1 1, match 3 3, Match 4 4, MATCH 2 2, Match 5 5"
+  expect team.name == "Rovers"
+}
+
+test "a name that's there replaces that match, in its place and ticked, whatever its case" {
+  var team = with_arrivals(none, "Rovers", [arrival(" Été ", 1), arrival("Away", 10)])
+  team.set_tick("Été", false)
+  expect listed(with_arrivals(team, "Rovers", [arrival(" éTÉ", 2)])) == "Été 2, Away 10"
+}
+
+test "the total has just the ticked matches, and the last tick stays" {
+  var team = home_and_away()
+  expect team.total().actions() == 11
+  team.set_tick("Home", false)
+  team.set_tick("Away", false)
+  expect listed(team) == "(Home 1), Away 10" and team.total().actions() == 10
+}
+
+test "deleting the only ticked match ticks the rest, and a team goes with its last" {
+  var team = with_arrivals(home_and_away(), "Rovers", [arrival("Cup", 100)])
+  team.set_tick("Home", false)
+  expect listed(team.without("Cup")) == "(Home 1), Away 10"
+  team.set_tick("Away", false)
+  expect listed(team.without("Cup")) == "Home 1, Away 10"
+  expect listed(home_and_away().without("Home")?.without("Away")) == "gone"
+}
