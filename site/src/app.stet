@@ -1,6 +1,7 @@
 import widgets/toasts
 import widgets/tooltips
 import ./state/commands
+import ./state/scouting
 import ./views/assistant_panel { AssistantPanel }
 import ./views/findings { Findings }
 import ./views/maps { Maps }
@@ -13,6 +14,12 @@ import ./views/verdict { Verdict }
 import ./views/zone_card { ZoneCard }
 
 view Page() {
+  // Otherwise another opponent's figures would show for a moment.
+  if scouting.is_loading {
+    <p class="app dark" role="status">"Opening your teams…"</p>
+    return
+  }
+
   <div class="app dark" on.keydown={commands.hear(event)}>
     <Masthead/>
     <main>

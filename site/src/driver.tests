@@ -26,8 +26,25 @@ pub fn painted(tab: BrowserTab, tactic: Str) -> Text {
 
 pub fn text_of(tab: BrowserTab, selector: Str) -> Text { tab.texts(css(selector)).join(" | ") }
 
-pub fn paste_counts(tab: BrowserTab, sheet: Str) {
+pub fn paste_counts(tab: BrowserTab, sheet: Str, team: Str? = none, name: Str? = none) {
   tab.click("Paste counts")
   tab.paste("Counts", sheet)
+  if team is some(typed) { tab.type("Team name", typed) }
+  if name is some(typed) { tab.type("Match name", typed) }
   tab.click("Use these counts")
+}
+
+pub fn opponents(tab: BrowserTab) -> List<Text> {
+  tab.texts(css("select[aria-label=Opponent] option"))
+}
+
+// Counts from rows that have spaces between them.
+pub fn rows(words: Str) -> Text { words.replace(" ", "\n") }
+
+pub const eastfield_home = rows("A1,B1,14 A1,H3,1 A1,lost,1 H3,shot,10 H3,lost,10")
+pub const eastfield_away = rows("A1,B1,14 A1,H3,1 A1,lost,2 H3,shot,10 H3,lost,10")
+
+pub fn add_eastfield(tab: BrowserTab) {
+  paste_counts(tab, eastfield_home, team: "Eastfield", name: "Home")
+  paste_counts(tab, eastfield_away, team: " eastfield", name: "Away")
 }

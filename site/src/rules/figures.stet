@@ -1,4 +1,4 @@
-// How numbers are written on the page.
+// How numbers and lists are written on the page.
 
 // A chance, or a count for each possession, as so many in 100.
 pub fn per_hundred(amount: F64, places: Int = 1) -> Text { (amount * 100.0).to_fixed(places) }
@@ -22,6 +22,12 @@ pub fn one_in(chance: F64) -> Text {
   "1 in {((times + unit / 2) / unit * unit).with_commas()}"
 }
 
+pub fn listed(names: [Text]) -> Text {
+  if names.size < 2 { return names.join("") }
+  "{names[..names.size - 1].join(", ")} and {names[names.size - 1]}"
+}
+
+expect listed(["A"]) == "A" and listed(["A", "B", "C"]) == "A, B and C"
 expect one_in(0.25) == "1 in 4" and one_in(1.0 / 18_560.0) == "1 in 19,000"
 expect one_in(1e-30) == "under 1 in a billion"
 expect percent(0.01249) == "1.2%" and per_hundred(0.01249, places: 2) == "1.25"

@@ -12,7 +12,7 @@ pub action spend(aim: Aim) {
 
   @has_given_up = false
   gesture = plans.begin_gesture()
-  faced = copy scouting.choice
+  faced = copy scouting.team
   loop {
     dab = advice.best_dab(scouting.team, plans.open, aim) else break
     var changed = copy plans.open
@@ -24,7 +24,7 @@ pub action spend(aim: Aim) {
     left_as = copy plans.book
     await sleep(80ms)
     await wait_for_her()
-    if plans.book != left_as or scouting.choice != faced { return }
+    if plans.book != left_as or scouting.team != faced { return }
   }
 
   @has_given_up = plans.open.left() > 0
@@ -40,7 +40,7 @@ fn wait_for_her() {
 pub fn stop() { spend.stop() }
 
 task forget_giving_up {
-  restart on plans.book, scouting.choice
+  restart on plans.book, scouting.team
 
   @has_given_up = false
 }

@@ -29,7 +29,7 @@ task play {
 
 // A tally is of one plan against one opponent.
 task start_tally_over {
-  restart on plans.open, scouting.choice
+  restart on plans.open, scouting.team
 
   if edit @moving is some(balls) { balls.reset_tally() }
 }

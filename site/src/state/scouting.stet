@@ -1,18 +1,25 @@
 // The opponent that every plan is up against, which is saved in the browser.
 import json { Json }
 import storage
+import unicode
 import widgets/toasts
 import ../rules/counts { Counts }
 import ../rules/made_up { Matches, Team }
 import ../rules/opponent { Opponent, Reading }
+import ../rules/team { Arrival, is_same_name }
+import ./teams
+
+pub const usual_name = "Pasted opponent"
 
 pub data Pasted { name: Text, seen: Counts } where seen.fit_a_match()
 
-// Pasted counts are kept while a made-up team is on the board, so that they can be chosen again.
 pub data Choice {
   made_up_team: Team = :wingers,
   matches: Matches = 6,
   reading: Reading = :sharp,
+  // The name of one of her own teams, which is faced in place of the made-up one.
+  scouted: Text? = none,
+  // An earlier version kept its one pasted opponent in these two.
   pasted: Pasted? = none,
   faces_pasted: Bool = false,
 }
@@ -23,11 +30,15 @@ live saved = storage.slot("opponent", Choice {})
 
 pub live choice = @saved.value
 
-// The pasted opponent, if that's the one on the board.
-pub live pasted: Pasted? = if @choice.faces_pasted { @choice.pasted } else { none }
+// Her own team, if one is on the board.
+pub live scouted = if @choice.scouted is some(name) { teams.named(name) } else { none }
 
-pub live title: Text = @pasted?.name else @choice.made_up_team.title
-pub live seen = @pasted?.seen else made_up.scout(@choice.made_up_team, @choice.matches)
+// Harbor Wanderers takes the place of a team that has gone.
+pub live made_up_team: Team = if @choice.scouted is none { @choice.made_up_team } else { :wingers }
+
+pub live is_loading = teams.is_loading and (@choice.scouted is not none or @choice.faces_pasted)
+pub live title: Text = @scouted?.name else @made_up_team.title
+pub live seen = @scouted?.total() else made_up.scout(@made_up_team, @choice.matches)
 pub live team = Opponent(@seen, @choice.reading)
 
 task report_damage {
@@ -37,16 +48,38 @@ task report_damage {
   toasts.show(notice, kind: :warning, duration: 0s)
 }
 
-// With none, it's the pasted opponent that's faced.
-pub fn face(made_up_team: Team?) {
-  @saved.change(it => {
-    it.faces_pasted = made_up_team is none
-    it.made_up_team = made_up_team else it.made_up_team
-  })
+// The earlier version's opponent becomes a match. It's forgotten only once that's on disk, so this
+// may run again, here or in another tab.
+task adopt_pasted {
+  run while not teams.is_loading
+  restart on @choice.pasted
+
+  pasted = copy (@choice.pasted else return)
+  name = team_name(pasted.name)
+  if not (teams.named(name)?.matches.any(one => one.seen == pasted.seen) else false) {
+    teams.add(name, [Arrival { name: "", seen: pasted.seen }])
+  }
+
+  if @choice.faces_pasted { face_scouted(name) }
+  await until teams.is_saved
+  @saved.change(it => it.pasted = none)
 }
 
-pub fn face_pasted(given: Pasted) {
-  @saved.change(it => (it.pasted, it.faces_pasted) = (given, true))
+pub fn team_name(typed: Str) -> Text {
+  if unicode.trim(typed).is_empty() { usual_name } else { unicode.trim(typed) }
+}
+
+// A made-up team's name is in use too, unless one of hers had it before that was refused.
+pub fn is_made_up(name: Str) -> Bool {
+  teams.named(name) is none and Team.all.any(other => is_same_name(other.title, name))
+}
+
+pub fn face(made_up_team: Team) {
+  @saved.change(it => (it.made_up_team, it.scouted, it.faces_pasted) = (made_up_team, none, false))
+}
+
+pub fn face_scouted(name: Str) {
+  @saved.change(it => (it.scouted, it.faces_pasted) = (Text(name), false))
 }
 
 pub fn set_matches(matches: Matches) { @saved.change(it => it.matches = matches) }

@@ -56,6 +56,7 @@ test "a shot by the last opponent isn't tallied against the next" {
   wait(2s)
   tab.click("Paste counts")
   tab.type("Counts", "start,A3,1000000\nA3,lost,1000000\nH3,shot,1")
+  tab.type("Team name", "Rovers")
   tab.click("Use these counts")
   tally = tally_after(tab, 2s)
   expect tally[0] > 0 and tally[1..] == [0, 0]

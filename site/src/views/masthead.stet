@@ -3,13 +3,13 @@ import icons { Icon }
 import ../rules/made_up { Team }
 import ../state/plans
 import ../state/scouting
+import ../state/teams
 import ./guide { Guide }
 import ./paste_dialog { PasteDialog }
 
 pub view Masthead() {
   var is_pasting = false
   var shows_guide = false
-  live faced: Team? = if scouting.pasted is none { scouting.choice.made_up_team } else { none }
 
   <header class="masthead">
     <h1>"Pressing Zone Painter"</h1>
@@ -23,10 +23,7 @@ pub view Masthead() {
         on.change={plans.rename(value)}
       />
       <span class="muted">"against"</span>
-      <select aria-label="Opponent" value={@faced} on.change={scouting.face(value)}>
-        for team in Team.all { <option value={team.name}>{team.title}</option> }
-        if scouting.choice.pasted is some(pasted) { <option value="">{pasted.name}</option> }
-      </select>
+      <OpponentPicker/>
     </div>
     <nav>
       <button class="ghost" aria-label="Paste counts" on.click={@is_pasting = true}>
@@ -39,4 +36,25 @@ pub view Masthead() {
     if @shows_guide { <Guide on.close={@shows_guide = false}/> }
     if @is_pasting { <PasteDialog on.close={@is_pasting = false}/> }
   </header>
+}
+
+// This comes before the name of one of her own teams, to tell it from a made-up one.
+const own = "own:"
+
+view OpponentPicker() {
+  live faced: Text = if scouting.scouted is some(team) {
+    own + team.name
+  } else {
+    scouting.made_up_team.name
+  }
+
+  fn face(picked: Str) {
+    if Team.from_name(picked) is some(team) { scouting.face(team) }
+    if picked.strip_prefix(own) is some(name) { scouting.face_scouted(name) }
+  }
+
+  <select aria-label="Opponent" value={@faced} on.change={face(value)}>
+    for team in Team.all { <option value={team.name}>{team.title}</option> }
+    for team in teams.all key team.name { <option value={own + team.name}>{team.name}</option> }
+  </select>
 }

@@ -11,10 +11,10 @@ pub view OpponentPanel() {
     <hgroup>
       <h2>{scouting.title}</h2>
       <p>
-        if scouting.pasted is none {
-          "Made up. {scouting.choice.made_up_team.summary}."
+        if scouting.scouted is none {
+          "Made up. {scouting.made_up_team.summary}."
         } else {
-          "From the counts that you pasted."
+          "The sum of the ticked matches."
         }
       </p>
     </hgroup>
@@ -32,7 +32,7 @@ pub view OpponentPanel() {
         }
       </div>
     </div>
-    if scouting.pasted is none {
+    if scouting.scouted is none {
       <div>
         <h3>"Matches scouted: {scouting.choice.matches}"</h3>
         <input

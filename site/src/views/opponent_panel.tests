@@ -62,7 +62,7 @@ test "a note says that typical starts are assumed, just when the starts total ze
   tab = open_tab("/")
   expect not tab.has_text(css("#evidence"), starts_note)
   for (row, is_assumed) in [("", true), ("start,A3,0", true), ("start,A3,20", false)] {
-    paste_counts(tab, "A3,B3,40\nG3,shot,5\nG3,lost,9\n{row}")
+    paste_counts(tab, "A3,B3,40\nG3,shot,5\nG3,lost,9\n{row}", name: "Home")
     expect tab.has_text(css("#evidence"), starts_note) == is_assumed
   }
 }

@@ -6,6 +6,9 @@ dl { display: grid; grid-template-columns: auto 1fr; align-items: baseline; gap:
 dt { color: var(--press); font-family: ui-monospace, monospace }
 dd { margin: 0; color: var(--muted-foreground) }
 
+.fields { display: grid; grid-template-columns: repeat(auto-fit, minmax(9rem, 1fr)); gap: 0.8rem }
+.fields label { min-width: 0; margin: 0 }
+
 /* These have a team's name in them. */
-.row > button, small { overflow-wrap: anywhere }
+.row > button, .alert { overflow-wrap: anywhere }
 .row > button { max-width: 100%; height: auto; white-space: normal }

@@ -1,18 +1,25 @@
 // The dialog that takes an opponent's counts, pasted or from a file.
 import storage
+import text_search
 import uploads
 import extra/code_view
+import widgets/combobox
 import widgets/dialog
 import widgets/toasts
 import ../rules/count_sheet
-import ../state/scouting { Pasted }
+import ../rules/counts { Counts }
+import ../rules/figures
+import ../rules/team { Arrival }
+import ../state/scouting
+import ../state/teams
 
 // A copy of the sheet, for after a reload, if there's room. Each tab has its own.
 live draft = storage.slot("draft of counts", "", area: :session, shows_notice: false)
 
 // These outlast the dialog, so that closing it by mistake loses nothing.
-var name = scouting.choice.pasted?.name else ""
 var sheet = @draft.value
+var typed_name: Text? = none
+var match_name = ""
 
 task keep_draft {
   restart on @sheet
@@ -34,6 +41,8 @@ action replace_sheet(text: Text) {
 
 pub view PasteDialog(on.close) {
   var problem: Text? = none
+  live shown_name: Text = @typed_name else scouting.scouted?.name else ""
+  live name = scouting.team_name(@shown_name)
 
   fn fill(text: Str) {
     @problem = none
@@ -56,13 +65,16 @@ pub view PasteDialog(on.close) {
       return
     }
 
-    scouting.face_pasted(Pasted {
-      name: if @name.is_blank() { "Pasted opponent" } else { @name.trim() },
-      seen,
-    })
+    if scouting.is_made_up(@name) {
+      @problem = "{@name} is a made-up team. Give yours another name."
+      return
+    }
 
-    // Otherwise the next team's rows would be pasted after these, and added to them.
-    @sheet = ""
+    teams.add(@name, [Arrival { name: @match_name, seen }])
+    scouting.face_scouted(@name)
+
+    // Otherwise the next match's rows would be pasted after these, and would replace this one.
+    (@sheet, @typed_name, @match_name) = ("", none, "")
     on.close()
   }
 
@@ -70,9 +82,6 @@ pub view PasteDialog(on.close) {
     <form on.submit={submit()}>
       <h2>"Paste an opponent's counts"</h2>
       <Format/>
-      <label>
-        "Team name" <input maxlength="40" placeholder="Pasted opponent" value={edit @name}/>
-      </label>
       // The field keeps Tab until Escape is pressed, so that Escape mustn't close the dialog.
       <code_view.CodeField
         aria-label="Counts"
@@ -95,16 +104,53 @@ pub view PasteDialog(on.close) {
           "Fill in from {scouting.title}"
         </button>
       </div>
+      <div class="fields">
+        <TeamName text={@shown_name}/>
+        <label>
+          "Match name" <input placeholder={unused_name(@name)} value={edit @match_name}/>
+        </label>
+      </div>
+      <Replaced team_name={@name} names={[@match_name]}/>
       if @problem is some(message) { <p class="alert danger" role="alert">{message}</p> }
-      if scouting.choice.pasted is some(earlier) {
-        <small>"These will replace the counts of {earlier.name}."</small>
-      }
       <footer>
         <button type="button" on.click={on.close()}>"Cancel"</button>
-        <button class="primary">"Use these counts"</button>
+        <button class="primary" disabled={teams.is_loading}>"Use these counts"</button>
       </footer>
     </form>
   </dialog.Dialog>
+}
+
+fn unused_name(team_name: Str) -> Text {
+  team.names_for(teams.named(team_name), [Arrival { name: "", seen: Counts() }])[0]
+}
+
+view TeamName(text: Str) {
+  live known = teams.all.map(other => other.name).filter(name => text_search.contains(name, text))
+
+  <label>
+    "Team name"
+    <combobox.Combobox
+      maxlength="40"
+      placeholder={scouting.usual_name}
+      text={text}
+      options={@known}
+      on.input={@typed_name = value}
+      on.pick={@typed_name = value}
+    >
+      view row(name) { {name} }
+    </combobox.Combobox>
+  </label>
+}
+
+view Replaced(team_name: Str, names: [Text]) {
+  known = teams.named(team_name) else return
+  replaced = names.filter_map(name => known.position_of(name)).map(at => known.matches[at].name)
+
+  if not replaced.is_empty() {
+    <p id="replaced" class="alert warning" role="status">
+      "{known.name} already has {figures.listed(replaced)}, which will be replaced."
+    </p>
+  }
 }
 
 view Format() {

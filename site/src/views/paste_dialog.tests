@@ -63,11 +63,13 @@ test "Escape and then Tab leave the counts, with the dialog still open" {
   expect tab.is_focused("Open a file") and tab.value("Counts") == "A3,B2"
 }
 
-test "new counts replace the earlier ones, after a warning, and don't add to them" {
+test "counts with a match's name replace that match, after a warning, and don't add to them" {
   tab = open_tab("/")
   paste_counts(tab, "A3,B2,30")
   tab.click("Paste counts")
-  expect tab.is_visible("These will replace the counts of Pasted opponent.")
+  expect tab.count(css("#replaced")) == 0
+  tab.type("Match name", " match 1")
+  expect text_of(tab, "#replaced") == "Pasted opponent already has Match 1, which will be replaced."
   tab.type("Counts", "A3,B2,7")
   tab.click("Use these counts")
   expect text_of(tab, "#evidence").starts_with("7 actions recorded. 40 zones are uncertain")
@@ -94,7 +96,7 @@ test "with no turnovers given, a zone that has only shots loses the ball at the 
 test "a second team's sheet isn't pasted onto the end of the first's" {
   tab = open_tab("/")
   paste_counts(tab, "from,to,count\nA3,B2,30\n")
-  paste_counts(tab, "from,to,count\nC3,D2,7\n")
+  paste_counts(tab, "from,to,count\nC3,D2,7\n", team: "Rovers")
   expect text_of(tab, "#evidence").starts_with("7 actions recorded.")
 }
 
