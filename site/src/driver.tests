@@ -48,3 +48,9 @@ pub fn add_eastfield(tab: BrowserTab) {
   paste_counts(tab, eastfield_home, team: "Eastfield", name: "Home")
   paste_counts(tab, eastfield_away, team: " eastfield", name: "Away")
 }
+
+// Each match of the team on the board, as in "Home 36 actions", with brackets if it isn't ticked.
+pub fn matches(tab: BrowserTab) -> List<Text> {
+  ticked = tab.texts(css("#matches li:has(:checked)"))
+  tab.texts(css("#matches li")).map(row => if ticked.has(row) { row } else { "({row})" })
+}

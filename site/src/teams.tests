@@ -1,7 +1,7 @@
 // The analyst's own teams: adding to them, and keeping them.
 import json
 import test_tabs { BrowserTab, css, open_blank_tab, open_tab, role, wait }
-import ./driver { add_eastfield, eastfield_home, opponents, paste_counts, text_of }
+import ./driver { add_eastfield, eastfield_home, matches, opponents, paste_counts, text_of }
 import ./rules/count_sheet
 
 with test_tabs
@@ -53,6 +53,7 @@ test "the earlier version's pasted opponent becomes a team with one match, just 
   tab.visit("/")
   expect text_of(tab, "#opponent h2") == if is_faced { "Old Boys" } else { "Northgate Athletic" }
   expect tab.count(css(".toast")) == 0
+  if is_faced { expect matches(tab) == ["Match 1 36 actions"] }
   expect not (tab.stored(:local, "opponent") else "").contains("zones")
 
   // A browser that's killed can go back to the text that it had.

@@ -2,6 +2,7 @@
 import json { Json }
 import unicode { name_key }
 import ./counts { Counts, Event }
+import ./figures
 import ./pitch { Zone }
 
 // A team's matches are in order of their numbers, which are given out as they're added.
@@ -78,6 +79,32 @@ pub fn Team.total(self) -> Counts {
   }
 
   sum
+}
+
+// A typical rate is assumed only if no ticked match has any, so one that has none dilutes the rest.
+pub fn Team.gaps(self) -> List<Text> {
+  (no_shots, no_losses) = (@lacking(Counts.has_shots), @lacking(Counts.has_losses))
+  var warnings = List<Text>()
+  if not no_shots.is_empty() and no_shots == no_losses {
+    return ["{having(no_shots)} no shots and no turnovers, so both rates will be too low."]
+  }
+
+  for (names, kind) in [(no_shots, "shots"), (no_losses, "turnovers")] {
+    if not names.is_empty() {
+      warnings.push("{having(names)} no {kind}, so the rate of {kind} will be too low.")
+    }
+  }
+
+  warnings
+}
+
+fn Team.lacking(self, has_some: fn(Counts) -> Bool) -> List<Text> {
+  if not @ticked().any(one => has_some(one.seen)) { return [] }
+  @ticked().filter(one => not has_some(one.seen)).map(one => one.name)
+}
+
+fn having(names: [Text]) -> Text {
+  "{figures.listed(names)} {if names.size == 1 { "has" } else { "have" }}"
 }
 
 // Adds a match, or replaces the counts of the one that has its name. Either way it's ticked.

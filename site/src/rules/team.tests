@@ -49,3 +49,14 @@ test "deleting the only ticked match ticks the rest, and a team goes with its la
   expect listed(team.without("Cup")) == "Home 1, Away 10"
   expect listed(home_and_away().without("Home")?.without("Away")) == "gone"
 }
+
+test "the ticked matches that lack shots or turnovers are named, if others have them" {
+  shooting = Arrival { name: "Cup", seen: counts_of([("H3", :shot, 1)]) }
+  var team = with_arrivals(home_and_away(), "Rovers", [shooting])
+  expect team.gaps() == [
+    "Home and Away have no shots, so the rate of shots will be too low.",
+    "Cup has no turnovers, so the rate of turnovers will be too low.",
+  ]
+  team.set_tick("Cup", false)
+  expect team.gaps() == []
+}

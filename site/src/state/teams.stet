@@ -17,6 +17,12 @@ pub fn add(name: Str, arrivals: [Arrival]) {
   save(before, team.with_arrivals(before, name, arrivals))
 }
 
+pub fn set_tick(name: Str, match_name: Str, is_ticked: Bool) {
+  var changed = named(name) else return
+  changed.set_tick(match_name, is_ticked)
+  save(named(name), changed)
+}
+
 // Only the records that differ are written, so other matches and teams aren't touched.
 fn save(before: Team?, after: Team?) {
   wanted = shelf.records_of(after)

@@ -5,6 +5,7 @@ import ../rules/opponent { Reading }
 import ../rules/pitch
 import ../state/board
 import ../state/scouting
+import ./match_list { MatchList }
 
 pub view OpponentPanel() {
   <section id="opponent">
@@ -32,7 +33,9 @@ pub view OpponentPanel() {
         }
       </div>
     </div>
-    if scouting.scouted is none {
+    if scouting.scouted is some(scouted) {
+      <MatchList key={scouted.name} scouted={scouted}/>
+    } else {
       <div>
         <h3>"Matches scouted: {scouting.choice.matches}"</h3>
         <input

@@ -1,0 +1,34 @@
+// The matches of one of her own teams, and which of them count.
+import ../rules/team { Match, Team }
+import ../state/teams
+
+pub view MatchList(scouted: Team) {
+  live ticks = scouted.ticked().size
+
+  <div>
+    <h3 id="matches-label">"Matches: {@ticks} of {scouted.matches.size} ticked"</h3>
+    <ul id="matches" aria-labelledby="matches-label" tabindex="-1">
+      for one in scouted.matches key one.name {
+        <MatchRow team_name={scouted.name} one={one} is_last_tick={one.is_ticked and @ticks == 1}/>
+      }
+    </ul>
+  </div>
+  for warning in scouted.gaps() {
+    <p class="alert warning shortfall" role="status">{warning}</p>
+  }
+}
+
+view MatchRow(team_name: Str, one: Match, is_last_tick: Bool) {
+  <li>
+    <label data-tip={if is_last_tick { "One match has to stay ticked" } else { none }}>
+      <input
+        type="checkbox"
+        checked={one.is_ticked}
+        disabled={is_last_tick}
+        on.change={teams.set_tick(team_name, one.name, checked)}
+      />
+      <span>{one.name}</span>
+    </label>
+    <small class="muted">{one.seen.actions().with_noun("action", "actions")}</small>
+  </li>
+}

@@ -1,0 +1,59 @@
+import test_tabs { BrowserTab, css, open_tab, role, wait }
+import ../driver { add_eastfield, matches, open_cleared, paint, paste_counts, text_of }
+
+with test_tabs
+
+fn tick(tab: BrowserTab, name: Str) { tab.click(role(:checkbox, name)) }
+
+fn expect_readings(tab: BrowserTab, evidence: Str, stops: Str, odds: Str) {
+  paint(tab, "Inspect", "A1")
+  expect text_of(tab, "#evidence").starts_with(evidence)
+  expect text_of(tab, "#route-stops").replace("?", "") == stops
+  expect text_of(tab, "#route-odds").ends_with(", at {odds}.")
+}
+
+test "the old rules apply to the sum of the ticked matches, and the last tick stays" {
+  tab = open_cleared()
+  add_eastfield(tab)
+  expect matches(tab) == ["Home 36 actions", "Away 37 actions"]
+  expect_readings(tab, "73 actions recorded. 38 zones are", "A1 › H3 › shot", "1 in 200")
+  tick(tab, "Away")
+  for _ in 0..2 {
+    stops = "A1 › B1 › D1 › E1 › G1 › H3 › shot"
+    expect_readings(tab, "36 actions recorded. 40 zones are", stops, "1 in 420,000")
+    expect matches(tab) == ["Home 36 actions", "(Away 37 actions)"]
+    expect tab.is_disabled(role(:checkbox, "Home"))
+    tab.reload()
+  }
+}
+
+test "a warning names a ticked match that has no shots or turnovers, unless it's the only one" {
+  tab = open_tab("/")
+  add_eastfield(tab)
+  paste_counts(tab, "A1,B1,50", name: "Friendly")
+  expect text_of(tab, "#evidence").starts_with("123 actions")
+  expect text_of(tab, ".shortfall")
+    == "Friendly has no shots and no turnovers, so both rates will be too low."
+  expect not tab.has_text(css("#evidence"), "typical rates")
+  tick(tab, "Friendly")
+  expect text_of(tab, ".shortfall") == ""
+  for name in ["Friendly", "Home", "Away"] { tick(tab, name) }
+  expect text_of(tab, ".shortfall") == ""
+  expect text_of(tab, "#evidence")
+    .contains("No shots were given, so typical rates are assumed. No turnovers were given")
+}
+
+test "matches whose counts are each as large as can be add up exactly" {
+  tab = open_tab("/")
+  for _ in 0..2 { paste_counts(tab, "A3,B2,4294967295") }
+  expect text_of(tab, "#evidence").starts_with("8,589,934,590 actions")
+}
+
+test "a tick is a change of opponent, which stops the assistant" {
+  tab = open_cleared()
+  add_eastfield(tab)
+  tab.click("Concede less")
+  tick(tab, "Away")
+  wait(3s)
+  expect text_of(tab, "#plans tbody tr > :nth-child(2)").starts_with("1 of 24")
+}
