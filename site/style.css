@@ -34,6 +34,9 @@ h3 {
   text-transform: uppercase;
 }
 
+/* A heading or a question may have a long name in it. */
+dialog { overflow-wrap: anywhere }
+
 .better { color: var(--better) }
 .worse { color: var(--threat) }
 

@@ -1,3 +1,4 @@
+import widgets/dialog
 import widgets/toasts
 import widgets/tooltips
 import ./state/commands
@@ -8,6 +9,7 @@ import ./views/maps { Maps }
 import ./views/masthead { Masthead }
 import ./views/opponent_panel { OpponentPanel }
 import ./views/plan_table { PlanTable }
+import ./views/housekeeping { RenameDialog }
 import ./views/route_summary { RouteSummary }
 import ./views/toolbar { Toolbar }
 import ./views/verdict { Verdict }
@@ -30,6 +32,8 @@ view Page() {
       <PlanTable/>
       <OpponentPanel/>
     </main>
+    <RenameDialog/>
+    <dialog.ConfirmDialog/>
     <toasts.ToastList/>
     <tooltips.Tooltips/>
   </div>

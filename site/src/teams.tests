@@ -75,3 +75,80 @@ test "the earlier version's opponent is kept where it was until there's room to 
   tab.reload()
   expect faced(tab) == "Old Boys: 36"
 }
+
+fn rename(tab: BrowserTab, button: Str, name: Str) {
+  tab.click("Rename {button}")
+  tab.type("New name", name)
+  tab.click("Rename")
+}
+
+fn delete(tab: BrowserTab, button: Str) {
+  tab.click("Delete {button}")
+  tab.click(css("dialog .danger"))
+}
+
+fn open_with_two_teams() -> BrowserTab {
+  tab = open_tab("/")
+  tab.type("Opponent", "Northgate Athletic")
+  paste_counts(tab, "A3,B2,5", team: "Riverside", name: "Home")
+  paste_counts(tab, "A3,B2,2", name: "Away")
+  add_eastfield(tab)
+  tab.click(role(:checkbox, "Away"))
+  tab
+}
+
+const eastfield: List<Text> = ["Home 36 actions", "(Away 37 actions)"]
+
+test "a team or a match can be renamed, but not to a name in use" {
+  tab = open_with_two_teams()
+  for (button, taken) in [
+    ("team Eastfield", "riverside"), ("team Eastfield", "Harbor wanderers"),
+    ("match Away", " HOME"),
+  ] {
+    rename(tab, button, taken)
+    expect text_of(tab, "dialog [role=alert]") == "That name is in use."
+    tab.click("Cancel")
+  }
+
+  expect matches(tab) == eastfield and faced(tab) == "Eastfield: 36"
+  rename(tab, "team Eastfield", "EASTFIELD")
+  rename(tab, "team EASTFIELD", " Westfield ")
+  rename(tab, "match Home", "home")
+  rename(tab, "match Away", "")
+  tab.reload()
+  expect matches(tab) == ["home 36 actions", "(Match 1 37 actions)"]
+  expect faced(tab) == "Westfield: 36" and opponents(tab)[3..] == ["Riverside", "Westfield"]
+}
+
+test "a deleted team gives way to Harbor Wanderers, and the other team is as it was" {
+  tab = open_with_two_teams()
+  tab.type("Opponent", "Riverside")
+  tab.click("Delete match Home")
+  tab.click("Cancel")
+  expect matches(tab) == ["Home 5 actions", "Away 2 actions"]
+  if each(true, false) {
+    delete(tab, "team Riverside")
+  } else {
+    delete(tab, "match Home")
+    expect matches(tab) == ["Away 2 actions"]
+    delete(tab, "match Away")
+  }
+
+  expect faced(tab) == "Harbor Wanderers: 3,413" and tab.value("Opponent") == "wingers"
+  tab.reload()
+  expect faced(tab) == "Harbor Wanderers: 3,413" and opponents(tab)[3..] == ["Eastfield"]
+  tab.type("Opponent", "Eastfield")
+  expect matches(tab) == eastfield
+  delete(tab, "match Home")
+  expect matches(tab) == ["Away 37 actions"]
+}
+
+test "what's deleted is what was asked about, though another tab changes the board meanwhile" {
+  (here, other) = (open_with_two_teams(), open_tab("/"))
+  here.click("Delete match Away")
+  other.type("Opponent", "Riverside")
+  here.click(css("dialog .danger"))
+  expect matches(here) == ["Home 5 actions", "Away 2 actions"]
+  other.type("Opponent", "Eastfield")
+  expect matches(here) == ["Home 36 actions"]
+}

@@ -152,6 +152,30 @@ pub fn Team.set_tick(edit self, name: Str, is_ticked: Bool) {
   }
 }
 
+pub fn Team.rename(edit self, name: Str) {
+  claim @name == name and @matches == old @matches
+
+  @name = name
+}
+
+// Returns false if another of its matches has the name. A blank one becomes the first unused.
+pub fn Team.rename_match(edit self, at: Int, typed: Str) -> Bool {
+  require 0 <= at < @matches.size
+  spec before = old @matches
+  claim if not result { identical(self, old self) }
+  claim @name == old @name and @matches.size == before.size
+  claim every i, one in before {
+    @matches[i] == if i == at { Match { ..one, name: @matches[i].name } } else { one }
+  }
+
+  var others = @matches.map(one => one.name)
+  _ = others.remove(at)
+  name = name_or_unused(typed, others)
+  if @position_of(name) is some(holder) and holder != at { return false }
+  @matches[at].name = name
+  true
+}
+
 // A match that's been read from a sheet. Its name may be blank.
 pub data Arrival { name: Text, seen: Counts }
 

@@ -82,5 +82,14 @@ pub fn face_scouted(name: Str) {
   @saved.change(it => (it.scouted, it.faces_pasted) = (Text(name), false))
 }
 
+// Returns false if the name is in use.
+pub fn rename(name: Str, typed: Str) -> Bool {
+  new_name = team_name(typed)
+  was_faced = is_same_name(@title, name)
+  if is_made_up(new_name) or not teams.rename(name, new_name) { return false }
+  if was_faced and teams.named(new_name) is not none { face_scouted(new_name) }
+  true
+}
+
 pub fn set_matches(matches: Matches) { @saved.change(it => it.matches = matches) }
 pub fn set_reading(reading: Reading) { @saved.change(it => it.reading = reading) }

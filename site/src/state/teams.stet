@@ -23,6 +23,30 @@ pub fn set_tick(name: Str, match_name: Str, is_ticked: Bool) {
   save(named(name), changed)
 }
 
+// Returns false if another of her teams has the name.
+pub fn rename(name: Str, new_name: Str) -> Bool {
+  if not is_same_name(name, new_name) and named(new_name) is not none { return false }
+  var changed = named(name) else return true
+  changed.rename(new_name)
+  save(named(name), changed)
+  true
+}
+
+// Returns false if another of the team's matches has the name.
+pub fn rename_match(name: Str, match_name: Str, typed: Str) -> Bool {
+  var changed = named(name) else return true
+  is_free = changed.rename_match(changed.position_of(match_name) else return true, typed)
+  save(named(name), changed)
+  is_free
+}
+
+pub fn remove(name: Str) { save(named(name), none) }
+
+pub fn remove_match(name: Str, match_name: Str) {
+  before = named(name) else return
+  save(before, before.without(match_name))
+}
+
 // Only the records that differ are written, so other matches and teams aren't touched.
 fn save(before: Team?, after: Team?) {
   wanted = shelf.records_of(after)

@@ -1,6 +1,7 @@
 // The matches of one of her own teams, and which of them count.
 import ../rules/team { Match, Team }
 import ../state/teams
+import ./housekeeping { RenameAndDelete }
 
 pub view MatchList(scouted: Team) {
   live ticks = scouted.ticked().size
@@ -30,5 +31,6 @@ view MatchRow(team_name: Str, one: Match, is_last_tick: Bool) {
       <span>{one.name}</span>
     </label>
     <small class="muted">{one.seen.actions().with_noun("action", "actions")}</small>
+    <RenameAndDelete team_name={team_name} match_name={one.name}/>
   </li>
 }

@@ -1,4 +1,6 @@
 #opponent { display: grid; gap: 1rem; align-content: start; overflow-wrap: anywhere }
+header { display: flex; align-items: start; gap: 0.3rem }
+hgroup { flex: 1; min-width: 0 }
 .segmented { display: flex; width: 100% }
 .segmented button { flex: 1 }
 input { width: 100% }

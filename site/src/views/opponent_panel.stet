@@ -5,20 +5,24 @@ import ../rules/opponent { Reading }
 import ../rules/pitch
 import ../state/board
 import ../state/scouting
+import ./housekeeping { RenameAndDelete }
 import ./match_list { MatchList }
 
 pub view OpponentPanel() {
   <section id="opponent">
-    <hgroup>
-      <h2>{scouting.title}</h2>
-      <p>
-        if scouting.scouted is none {
-          "Made up. {scouting.made_up_team.summary}."
-        } else {
-          "The sum of the ticked matches."
-        }
-      </p>
-    </hgroup>
+    <header>
+      <hgroup>
+        <h2>{scouting.title}</h2>
+        <p>
+          if scouting.scouted is none {
+            "Made up. {scouting.made_up_team.summary}."
+          } else {
+            "The sum of the ticked matches."
+          }
+        </p>
+      </hgroup>
+      if scouting.scouted is some(scouted) { <RenameAndDelete team_name={scouted.name}/> }
+    </header>
     <div>
       <h3 id="reading-label">"They avoid guarded options"</h3>
       <div class="segmented" role="group" aria-labelledby="reading-label">
