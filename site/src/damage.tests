@@ -1,6 +1,6 @@
 // What the page does with saved text that's damaged.
-import test_tabs { BrowserTab, css, open_blank_tab, open_tab, wait }
-import ./driver { paint, painted }
+import test_tabs { BrowserTab, css, open_blank_tab, open_tab, role, wait }
+import ./driver { add_eastfield, add_three_matches, matches, paint, painted, paste_counts, text_of }
 import ./rules/plan { Plan }
 import ./rules/saved_text { Harm, Sample, entry_text, playbook_text }
 
@@ -152,4 +152,51 @@ test "two tabs that are open when a plan is damaged each say so once, and keep t
     expect notices(tab) == ["The saved plans were partly damaged, so 1 plan was left out."]
     expect listed(tab) == ["Saturday: 2 of 24", "Late lead: 5 of 24"]
   }
+}
+
+fn stored_text(tab: BrowserTab, key: Str) -> Text {
+  file = tab.stored_file(key) else return "missing"
+  file.text()
+}
+
+const match_two = `["rovers","two"]`
+const match_notice: List<Text> = ["The saved teams were partly damaged, so 1 match was left out."]
+
+test "a damaged match is left out with a notice, takes no other with it, and is set aside" {
+  set_time_limit(2m)
+  tab = open_tab("/")
+  add_eastfield(tab)
+  add_three_matches(tab)
+  sound = stored_text(tab, "matches/{match_two}")
+  damaged = match each("below zero", "too large", "cut off", "renamed") {
+    "below zero" => sound.replace(`"shots":12`, `"shots":-1`)
+    "too large" => sound.replace(`"shots":12`, `"shots":4294967296`)
+    "cut off" => Text(sound.first_bytes(400))
+    else => sound.replace(`"Two"`, `"One"`)
+  }
+
+  tab.store_file("matches/{match_two}", damaged.bytes)
+  expect notices(tab) == match_notice
+  tab.reload()
+  expect notices(tab) == match_notice and matches(tab) == ["One 126 actions", "Three 62 actions"]
+  tab.type("Opponent", "Eastfield")
+  expect matches(tab) == ["Home 36 actions", "Away 37 actions"]
+
+  tab.click(role(:checkbox, "Away"))
+  wait(1h)
+  expect notices(tab) == match_notice
+  tab.reload()
+  expect notices(tab) == [] and stored_text(tab, "matches.unread/{match_two}") == damaged
+}
+
+test "if the only ticked match is damaged the rest are ticked, and it can be pasted again" {
+  tab = open_tab("/")
+  add_three_matches(tab)
+  for name in ["One", "Three"] { tab.click(role(:checkbox, name)) }
+  tab.store_file("matches/{match_two}", "".bytes)
+  tab.reload()
+  expect matches(tab) == ["One 126 actions", "Three 62 actions"]
+  paste_counts(tab, "A1,B1,5", name: "Two")
+  tab.reload()
+  expect notices(tab) == [] and text_of(tab, "#evidence").starts_with("193 actions")
 }

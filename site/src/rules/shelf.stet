@@ -28,6 +28,11 @@ pub fn teams_in(records: Map<Text, Filed>) -> List<Team> {
   })
 }
 
+// The keys of the records that `teams_in` leaves out.
+pub fn misfiled(records: Map<Text, Filed>) -> List<Text> {
+  records.keys().filter(stored_as => stored_as != records[stored_as].record_key())
+}
+
 pub fn records_of(scouted: Team?) -> Map<Text, Filed> {
   var records = Map<Text, Filed>()
   known = scouted else return records

@@ -48,6 +48,13 @@ task report_damage {
   toasts.show(notice, kind: :warning, duration: 0s)
 }
 
+task report_no_teams {
+  run while teams.is_unavailable and @choice.scouted is not none and @scouted is none
+
+  notice = "This browser wouldn't open your teams, so you're up against {@title}."
+  toasts.show(notice, kind: :warning, duration: 0s)
+}
+
 // The earlier version's opponent becomes a match. It's forgotten only once that's on disk, so this
 // may run again, here or in another tab.
 task adopt_pasted {

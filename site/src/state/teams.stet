@@ -1,14 +1,45 @@
 // The analyst's own teams, which are saved in the browser.
 import storage
+import widgets/toasts
 import ../rules/shelf { Filed }
 import ../rules/team { Arrival, Team, is_same_name }
 
+const saved_name = "matches"
+
 // Twenty seasons are megabytes, which would crowd the plans out of the storage that slots share.
-live saved = storage.records<Filed>("matches")
+live saved = storage.records<Filed>(saved_name)
+live damaged = @saved.unreadable + shelf.misfiled(@saved.all)
+
+// The keys of the damaged records that she has been told of, and of those that have been copied.
+var reported = Set<Text>()
+var set_aside = Set<Text>()
 
 pub live all = shelf.teams_in(@saved.all)
 pub live is_loading = @saved.is_loading
+pub live is_unavailable = @saved.is_unavailable
 pub live is_saved = @saved.is_saved
+
+task report_damage {
+  restart on @damaged
+
+  @reported = Set.of(@damaged.filter(stored_as => @reported.has(stored_as)))
+  found = @damaged.filter(stored_as => not @reported.has(stored_as))
+  if found.is_empty() { return }
+  left_out = found.size.with_noun("match was", "matches were")
+  notice = "The saved teams were partly damaged, so {left_out} left out."
+  toasts.show(notice, kind: :warning, duration: 0s)
+  @reported = Set.of(@damaged)
+  keep_copies(found)
+}
+
+action keep_copies(keys: List<Text>) {
+  queue if running
+
+  for stored_as in keys {
+    :found(file) = await Storage.get_file("{saved_name}/{stored_as}") else continue
+    if await Storage.set_file("{saved_name}.unread/{stored_as}", file) { @set_aside.add(stored_as) }
+  }
+}
 
 pub fn named(name: Str) -> Team? { @all.first_where(other => is_same_name(other.name, name)) }
 
@@ -47,8 +78,12 @@ pub fn remove_match(name: Str, match_name: Str) {
   save(before, before.without(match_name))
 }
 
-// Only the records that differ are written, so other matches and teams aren't touched.
+// Only the records that differ are written, so other matches and teams aren't touched. Damaged
+// ones go too, once there's a copy of them.
 fn save(before: Team?, after: Team?) {
+  for stored_as in @damaged.filter(found => @set_aside.has(found)) { @saved.remove(stored_as) }
+  @set_aside = Set()
+
   wanted = shelf.records_of(after)
   for stored_as, _ in shelf.records_of(before) {
     if not wanted.has(stored_as) { @saved.remove(stored_as) }
