@@ -7,6 +7,7 @@
 import csv
 import unicode
 import ./counts { Counts, Event }
+import ./frame { Scale }
 import ./pitch { Zone }
 
 pub type Mistake =
@@ -17,6 +18,10 @@ pub type Mistake =
   | bad_count(line: Int, cell: Text)
   | too_many(line: Int)
   | no_actions
+  // Only a sheet of events has these.
+  | missing_column(line: Int, name: Text)
+  | no_point(line: Int, columns: Text)
+  | off_pitch(line: Int, columns: Text, scale: Scale)
 
 // Rows about the same thing add up, and a row with no count is one, so a list of events reads too.
 pub fn parse(text: Str) -> Counts fails Mistake {
@@ -65,6 +70,9 @@ pub fn Mistake.explain(self) -> Text {
       "Line {line}: {quoted(cell)} isn't a count. Use a whole number, 0 or more."
     :too_many(line) => "Line {line}: that count is too large."
     :no_actions => "There are no passes, shots or turnovers here yet."
+    :missing_column(line, name) => "Line {line}: a sheet of events needs a column called {name}."
+    :no_point(line, columns) => "Line {line}: {columns} should both be numbers."
+    :off_pitch(line, columns, scale) => "Line {line}: {columns} are off a pitch of {scale.label()}."
   }
 }
 

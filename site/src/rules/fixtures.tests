@@ -59,3 +59,17 @@ pub fn simple_team(reading: opponent.Reading) -> Opponent {
 
   Opponent { seen, habits, starts, reading }
 }
+
+pub const riverside_events = """
+  match,team,type,x,y,end_x,end_y,outcome
+  Home,Riverside,pass,6,40,30,16,
+  Home,Riverside,carry,30,16,33,18,
+  Home,Riverside,carry,33,18,50,15,
+  Home,Riverside,pass,50,15,104.9,40,complete
+  Home,Hillcrest,pass,20,20,40,40,
+  Home,Riverside,duel,,,,,
+  Home,Riverside,goal,108,40,,,
+  Home,Riverside,pass,60,80,121,80,out
+  Away,Riverside,Pass,0,0,120,80,
+  Away,Riverside,lost,120,80,,,
+  """

@@ -1,0 +1,154 @@
+// Events as text, with a header and then a row for each, which are counted into zones:
+//
+//     match,team,type,x,y,end_x,end_y,outcome
+//     Home,Riverside,pass,6,40,30,16,complete
+import csv
+import unicode
+import ./count_sheet { Mistake }
+import ./counts { Counts, Event }
+import ./frame { Frame }
+import ./pitch { Point, Zone }
+import ./team { Arrival }
+
+const needed_columns: List<Text> = ["type", "x", "y", "end_x", "end_y"]
+
+type Kind = pass | carry | shot | loss | other
+
+// `team` and `played_in` are positions in the sheet's lists of names. A point is none if it's
+// missing, or isn't a pair of numbers.
+data Row { line: Int, team: Int, played_in: Int, kind: Kind, from: Point?, to: Point? }
+
+// The names in a column, each as it's first spelled. A blank counts as one.
+type Names { spelled: List<Text> = [], positions: Map<Text, Int> = Map() }
+
+fn Names.position_of(edit self, cell: Str) -> Int {
+  // Most cells are spelled as an earlier one was, which saves working out their keys.
+  if @positions.get(cell) is some(known) { return known }
+  at = @spelled.find_where(name => team.is_same_name(name, cell)) else @spelled.size
+  if at == @spelled.size { @spelled.push(cell) }
+  @positions[cell] = at
+  at
+}
+
+// A sheet that's been read, before its team and its pitch are chosen.
+pub type Events { rows: List<Row>, team_names: List<Text>, match_names: List<Text> }
+
+// Returns none if the text doesn't begin with a header of events.
+pub fn parse(text: Str) -> Events? fails Mistake {
+  separator = csv.guess_separator(text)
+  repaired = csv.repair(text, separator, csv.Leniency { quotes: :allow_bare })
+  var reader = csv.reader(repaired, separator)
+  if not next_row(edit reader) { return none }
+  header = reader.row.map(cell => unicode.trim(cell).lower_ascii())
+  if needed_columns.first_where(name => not header.has(name)) is some(missing) {
+    // A header of counts begins with "from", and may go on with any words.
+    if header[0] == "from" or not needed_columns.any(name => header.has(name)) { return none }
+    fail Mistake.missing_column(reader.line, missing)
+  }
+
+  (kind, outcome) = (header.find("type"), header.find("outcome"))
+  (team_column, match_column) = (header.find("team"), header.find("match"))
+  start = (header.find("x"), header.find("y"))
+  end = (header.find("end_x"), header.find("end_y"))
+  var rows = List<Row>(), teams = Names {}, matches = Names {}
+  while next_row(edit reader) {
+    cells = reader.row
+    rows.push(Row {
+      line: reader.line,
+      team: teams.position_of(cell_in(cells, team_column)),
+      played_in: matches.position_of(cell_in(cells, match_column)),
+      kind: kind_of(cell_in(cells, kind).lower_ascii(), cell_in(cells, outcome).lower_ascii()),
+      from: point_in(cells, start),
+      to: point_in(cells, end),
+    })
+  }
+
+  Events { rows, team_names: teams.spelled, match_names: matches.spelled }
+}
+
+// A row of empty cells is a spreadsheet's blank line.
+fn next_row(edit reader: csv.Reader) -> Bool fails Mistake {
+  while (reader.next() catch e { fail Mistake.not_csv(e.line) }) {
+    if reader.row.any(cell => not unicode.trim(cell).is_empty()) { return true }
+  }
+
+  false
+}
+
+// A column that the sheet lacks, or that a short row leaves off, is blank.
+fn cell_in(cells: [Text], column: Int?) -> Str {
+  if column is some(at) and at < cells.size { unicode.trim(cells[at]) } else { "" }
+}
+
+fn point_in(cells: [Text], columns: (Int?, Int?)) -> Point? {
+  Point { x: try cell_in(cells, columns.0).to_float(), y: try cell_in(cells, columns.1).to_float() }
+}
+
+table kind_of(word: Str, outcome: Str) -> Kind {
+  "pass"           | "" or "complete" => :pass
+  "pass" or "lost" | _                => :loss
+  "carry"          | _                => :carry
+  "shot" or "goal" | _                => :shot
+  _                | _                => :other
+}
+
+// The teams to pick from, with the one that has the most rows first. In a season's file, that's the
+// team whose season it is.
+pub fn Events.teams(self) -> List<Text> {
+  var row_counts = List.filled(@team_names.size, 0)
+  for row in @rows { row_counts[row.team] += 1 }
+  List
+    .filled_by(@team_names.size, at => at)
+    .sorted_by(at => -row_counts[at])
+    .map(at => @team_names[at])
+    .filter(name => not name.is_empty())
+}
+
+pub fn Events.names_matches(self) -> Bool { @match_names.any(name => not name.is_empty()) }
+
+// It has just the matches in which the team has an action.
+pub data Counted { matches: List<Arrival>, skipped: Int } where matches.size > 0
+
+data Progress { seen: Counts, has_ball: Bool = false }
+
+// In a sheet that names no teams, the one to pick is blank.
+pub fn Events.count(self, picked: Str, frame: Frame) -> Counted fails Mistake {
+  own = @team_names.find_where(name => team.is_same_name(name, picked))
+  var matches = Map<Int, Progress>(), skipped = 0
+  for row in @rows {
+    if row.team != own { continue }
+    (zone, event) = row.action(frame) else {
+      skipped += 1
+      continue
+    }
+
+    if not matches.has(row.played_in) { matches[row.played_in] = Progress { seen: Counts() } }
+    edit so_far = matches[row.played_in]
+    has_room = (so_far.has_ball or so_far.seen.record(zone, :start, 1))
+      and so_far.seen.record(zone, event, 1)
+    if not has_room { fail Mistake.too_many(row.line) }
+    so_far.has_ball = event is :pass(_)
+  }
+
+  if matches.is_empty() { fail Mistake.no_actions }
+  Counted {
+    matches: matches.map((at, so_far) => Arrival { name: @match_names[at], seen: so_far.seen }),
+    skipped,
+  }
+}
+
+// Returns none for a row that's skipped.
+fn Row.action(self, frame: Frame) -> (Zone, Event)? fails Mistake {
+  if @kind == :other { return none }
+  from = @zone_of(@from, "x and y", frame)
+  if @kind == :shot { return (from, :shot) }
+  if @kind == :loss { return (from, :loss) }
+  to = @zone_of(@to, "end_x and end_y", frame)
+  if @kind == :carry and to == from { return none }
+  (from, :pass(to))
+}
+
+fn Row.zone_of(self, point: Point?, columns: Str, frame: Frame) -> Zone fails Mistake {
+  found = point else fail Mistake.no_point(@line, columns)
+  frame.zone_of(found) else fail Mistake.off_pitch(@line, columns, frame.scale)
+}
