@@ -2,7 +2,7 @@
 .format { font-size: 0.88rem }
 .format p { margin: 0 0 0.5rem }
 
-dl { display: grid; grid-template-columns: auto 1fr; align-items: baseline; gap: 0.1rem 1rem; margin: 0 }
+dl { display: grid; grid-template-columns: auto 1fr; align-items: baseline; gap: 0.1rem 1rem; margin: 0 0 0.5rem }
 dt { color: var(--press); font-family: ui-monospace, monospace }
 dd { margin: 0; color: var(--muted-foreground) }
 

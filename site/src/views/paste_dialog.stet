@@ -1,4 +1,4 @@
-// The dialog that takes an opponent's counts, pasted or from a file.
+// The dialog that takes an opponent's counts or events, pasted or from a file.
 import storage
 import text_search
 import uploads
@@ -7,11 +7,12 @@ import widgets/combobox
 import widgets/dialog
 import widgets/toasts
 import ../rules/count_sheet
-import ../rules/counts { Counts }
-import ../rules/figures
+import ../rules/frame { Frame, Scale, Side }
+import ../rules/sheet { Sheet }
 import ../rules/team { Arrival }
 import ../state/scouting
 import ../state/teams
+import ./sheet_preview { SheetPreview }
 
 // A copy of the sheet, for after a reload, if there's room. Each tab has its own.
 live draft = storage.slot("draft of counts", "", area: :session, shows_notice: false)
@@ -20,6 +21,8 @@ live draft = storage.slot("draft of counts", "", area: :session, shows_notice: f
 var sheet = @draft.value
 var typed_name: Text? = none
 var match_name = ""
+var picked_team = ""
+var frame = Frame {}
 
 task keep_draft {
   restart on @sheet
@@ -41,8 +44,33 @@ action replace_sheet(text: Text) {
 
 pub view PasteDialog(on.close) {
   var problem: Text? = none
-  live shown_name: Text = @typed_name else scouting.scouted?.name else ""
+  live parsed = Sheet.of(@sheet)
+  live team_names: List<Text> = if @parsed is :events(events) { events.teams() } else { [] }
+  live picked: Text? = if @team_names.has(@picked_team) {
+    @picked_team
+  } else {
+    @team_names.first()
+  }
+
+  live names_matches = @parsed is :events(events) and events.names_matches()
+  live preview = @parsed.preview(@picked else "", @frame)
+  live shown_name: Text = @typed_name else @picked else scouting.scouted?.name else ""
   live name = scouting.team_name(@shown_name)
+  live arrivals: List<Arrival> = match @preview {
+    :ready(counted) if @names_matches => counted.matches
+    :ready(counted) => counted.matches.map(one => Arrival { ..one, name: @match_name })
+    :refused(_) => []
+  }
+
+  // Half-typed counts aren't a mistake yet, but events that don't fit the pitch are.
+  live misfit: Text? =
+    if @parsed is :events(_) and @preview is :refused(mistake) { mistake.explain() } else { none }
+
+  task forget_problem {
+    restart on @sheet, @frame, @picked, @name
+
+    @problem = none
+  }
 
   fn fill(text: Str) {
     @problem = none
@@ -60,7 +88,7 @@ pub view PasteDialog(on.close) {
   }
 
   fn submit() {
-    seen = count_sheet.parse(@sheet) catch mistake {
+    if @preview is :refused(mistake) {
       @problem = mistake.explain()
       return
     }
@@ -70,7 +98,7 @@ pub view PasteDialog(on.close) {
       return
     }
 
-    teams.add(@name, [Arrival { name: @match_name, seen }])
+    teams.add(@name, @arrivals)
     scouting.face_scouted(@name)
 
     // Otherwise the next match's rows would be pasted after these, and would replace this one.
@@ -78,9 +106,13 @@ pub view PasteDialog(on.close) {
     on.close()
   }
 
-  <dialog.Dialog aria-label="Paste an opponent's counts" class="paste" on.close={on.close()}>
+  <dialog.Dialog
+    aria-label="Paste an opponent's counts or events"
+    class="paste"
+    on.close={on.close()}
+  >
     <form on.submit={submit()}>
-      <h2>"Paste an opponent's counts"</h2>
+      <h2>"Paste an opponent's counts or events"</h2>
       <Format/>
       // The field keeps Tab until Escape is pressed, so that Escape mustn't close the dialog.
       <code_view.CodeField
@@ -89,7 +121,6 @@ pub view PasteDialog(on.close) {
         autofocus
         placeholder="from,to,count"
         value={edit @sheet}
-        on.input={@problem = none}
       />
       <div class="row">
         <uploads.FileButton
@@ -104,24 +135,29 @@ pub view PasteDialog(on.close) {
           "Fill in from {scouting.title}"
         </button>
       </div>
+      if @parsed is :events(_) {
+        <EventChoices team_names={@team_names} picked={@picked else ""}/>
+      }
       <div class="fields">
         <TeamName text={@shown_name}/>
-        <label>
-          "Match name" <input placeholder={unused_name(@name)} value={edit @match_name}/>
-        </label>
+        if not @names_matches {
+          <label>"Match name" <input placeholder="Optional" value={edit @match_name}/></label>
+        }
       </div>
-      <Replaced team_name={@name} names={[@match_name]}/>
-      if @problem is some(message) { <p class="alert danger" role="alert">{message}</p> }
+      if @preview is :ready(counted) {
+        <SheetPreview
+          team_name={@name}
+          arrivals={@arrivals}
+          skipped={if @parsed is :events(_) { counted.skipped } else { none }}
+        />
+      }
+      if (@problem else @misfit) is some(message) { <p class="alert danger" role="alert">{message}</p> }
       <footer>
         <button type="button" on.click={on.close()}>"Cancel"</button>
         <button class="primary" disabled={teams.is_loading}>"Use these counts"</button>
       </footer>
     </form>
   </dialog.Dialog>
-}
-
-fn unused_name(team_name: Str) -> Text {
-  team.names_for(teams.named(team_name), [Arrival { name: "", seen: Counts() }])[0]
 }
 
 view TeamName(text: Str) {
@@ -142,15 +178,29 @@ view TeamName(text: Str) {
   </label>
 }
 
-view Replaced(team_name: Str, names: [Text]) {
-  known = teams.named(team_name) else return
-  replaced = names.filter_map(name => known.position_of(name)).map(at => known.matches[at].name)
-
-  if not replaced.is_empty() {
-    <p id="replaced" class="alert warning" role="status">
-      "{known.name} already has {figures.listed(replaced)}, which will be replaced."
-    </p>
-  }
+view EventChoices(team_names: [Text], picked: Str) {
+  <div class="fields">
+    <label>
+      "Pitch size"
+      <select value={edit @frame.scale}>
+        for scale in Scale.all { <option value={scale.name}>{scale.label()}</option> }
+      </select>
+    </label>
+    <label>
+      "y starts at"
+      <select value={edit @frame.side}>
+        for side in Side.all { <option value={side.name}>"Their {side.name}"</option> }
+      </select>
+    </label>
+    if not team_names.is_empty() {
+      <label>
+        "Team in the sheet"
+        <select value={picked} on.change={@picked_team = value}>
+          for name in team_names { <option value={name}>{name}</option> }
+        </select>
+      </label>
+    }
+  </div>
 }
 
 view Format() {
@@ -164,5 +214,9 @@ view Format() {
       <dt>"G3,lost,9"</dt><dd>"9 turnovers in G3"</dd>
       <dt>"start,A3,20"</dt><dd>"20 possessions that began in A3"</dd>
     </dl>
+    <p>
+      "Or give events, under a header with "<code>"type, x, y, end_x, end_y"</code>" and perhaps "
+      <code>"outcome, team, match"</code>"."
+    </p>
   </div>
 }

@@ -67,10 +67,10 @@ test "counts with a match's name replace that match, after a warning, and don't 
   tab = open_tab("/")
   paste_counts(tab, "A3,B2,30")
   tab.click("Paste counts")
+  tab.type("Counts", "A3,B2,7")
   expect tab.count(css("#replaced")) == 0
   tab.type("Match name", " match 1")
   expect text_of(tab, "#replaced") == "Pasted opponent already has Match 1, which will be replaced."
-  tab.type("Counts", "A3,B2,7")
   tab.click("Use these counts")
   expect text_of(tab, "#evidence").starts_with("7 actions recorded. 40 zones are uncertain")
 }

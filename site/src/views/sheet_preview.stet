@@ -1,0 +1,51 @@
+// The matches that a sheet would add, and those that they'd replace.
+import fields
+import extra/data_table
+import ../rules/figures
+import ../rules/team { Arrival }
+import ../state/teams
+
+data Row { name: Text, passes: Int, shots: Int, turnovers: Int }
+
+Row is fields.Fields
+
+fn rows_of(names: [Text], arrivals: [Arrival]) -> List<Row> {
+  List.filled_by(arrivals.size, at => {
+    zones = arrivals[at].seen.zones
+    Row {
+      name: names[at],
+      passes: zones.sum(here => here.passes_made()),
+      shots: zones.sum(here => here.shots),
+      turnovers: zones.sum(here => here.losses),
+    }
+  })
+}
+
+pub view SheetPreview(team_name: Str, arrivals: List<Arrival>, skipped: Int?) {
+  live known = teams.named(team_name)
+  live names = team.names_for(@known, arrivals)
+  live rows = rows_of(@names, arrivals)
+  live columns = [
+    data_table.column("name", "Match", cell_class: "wrap"),
+    data_table.column("passes", "Passes"),
+    data_table.column("shots", "Shots"),
+    data_table.column("turnovers", "Turnovers"),
+  ]
+  live table = data_table.table(@rows, row => row.name, @columns, is_paged: false)
+
+  <div id="preview">
+    <data_table.Table table={@table} label="Matches in the sheet" cards={false}/>
+    if skipped is some(count) {
+      <small id="skipped">"{count.with_noun("row was", "rows were")} skipped."</small>
+    }
+  </div>
+  if @known is some(scouted) {
+    replaced = @names.filter_map(name => scouted.position_of(name))
+    if not replaced.is_empty() {
+      listed = figures.listed(replaced.map(at => scouted.matches[at].name))
+      <p id="replaced" class="alert warning" role="status">
+        "{scouted.name} already has {listed}, which will be replaced."
+      </p>
+    }
+  }
+}

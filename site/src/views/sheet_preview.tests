@@ -1,0 +1,69 @@
+import test_tabs { BrowserTab, css, open_tab, role }
+import ../driver { matches, opponents, rows, text_of }
+import ../rules/count_sheet
+import ../rules/fixtures { riverside_events }
+
+with test_tabs
+
+fn paste_events(tab: BrowserTab, sheet: Str, size: Str) {
+  tab.click("Paste counts")
+  tab.type("Counts", sheet)
+  tab.type("Pitch size", size)
+}
+
+fn previewed(tab: BrowserTab) -> List<Text> { tab.texts(css("#preview tbody tr:has(td + td)")) }
+
+const both: List<Text> = ["Home 5 actions", "Away 2 actions"]
+
+test "events are previewed, added, replaced after a warning, and refused whole" {
+  set_time_limit(2m)
+  tab = open_tab("/")
+  paste_events(tab, riverside_events, "120 × 80")
+  tab.type("Team in the sheet", "Hillcrest")
+  expect tab.value("Team name") == "Hillcrest" and previewed(tab) == ["Home 1 0 0"]
+  tab.type("Team in the sheet", "Riverside")
+  expect tab.value("Team name") == "Riverside" and previewed(tab) == ["Home 3 1 1", "Away 1 0 1"]
+  expect text_of(tab, "#skipped") == "2 rows were skipped." and text_of(tab, "#replaced") == ""
+  tab.click("Use these counts")
+  expect text_of(tab, "#evidence").starts_with("7 actions recorded.") and matches(tab) == both
+
+  paste_events(tab, riverside_events, "120 × 80")
+  expect text_of(tab, "#replaced") == "Riverside already has Home and Away, which will be replaced."
+  tab.click("Use these counts")
+  expect text_of(tab, "#evidence").starts_with("7 actions recorded.") and matches(tab) == both
+
+  paste_events(tab, riverside_events, "100 × 100")
+  for name in ["Riverside", "Another"] {
+    tab.type("Team name", name)
+    expect text_of(tab, "dialog [role=alert]")
+      == "Line 5: end_x and end_y are off a pitch of 100 × 100."
+    tab.click("Use these counts")
+  }
+
+  tab.type("Pitch size", "120 × 80")
+  expect text_of(tab, "dialog [role=alert]") == ""
+  tab.reload()
+  expect matches(tab) == both and opponents(tab)[3..] == ["Riverside"]
+}
+
+test "the side that y starts at decides the lanes, and a match with no name is Match 1" {
+  (side, counts) = each(("Their left", "start,B4,1 B4,H5,1"), ("Their right", "start,B3,1 B3,H1,1"))
+  tab = open_tab("/")
+  paste_events(tab, "y,x,type,end_y,end_x\n40.8,13.125,pass,68,105", "105 × 68")
+  tab.type("y starts at", side)
+  expect previewed(tab) == ["Match 1 1 0 0"]
+  tab.click("Use these counts")
+  expect matches(tab) == ["Match 1 1 action"]
+  tab.click("Paste counts")
+  tab.click("Fill in from Pasted opponent")
+  expect tab.value("Counts") == "from,to,count\n{rows(counts)}\n"
+}
+
+test "a name that she has typed outlasts the one that's offered" {
+  tab = open_tab("/")
+  paste_events(tab, riverside_events, "120 × 80")
+  tab.type("Team name", "Hillcrest Town")
+  tab.type("Team in the sheet", "Hillcrest")
+  tab.click("Use these counts")
+  expect text_of(tab, "#opponent h2") == "Hillcrest Town" and matches(tab) == ["Home 1 action"]
+}
