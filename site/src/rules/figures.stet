@@ -15,6 +15,11 @@ pub fn signed_per_hundred(change: F64, places: Int = 1) -> Text {
 // A share of the danger that's prevented. It has a sign only where danger is added.
 pub fn prevented(share: F64) -> Text { "{signed_per_hundred(share, places: 0).replace("+", "")}%" }
 
+// The number that `prevented` shows. It's read back from that, so the two can't round differently.
+pub fn prevented_percent(share: F64) -> Int {
+  prevented(share).replace("−", "-").replace("%", "").to_int() else panic("a share isn't a number")
+}
+
 // A small chance as odds, to two figures.
 pub fn one_in(chance: F64) -> Text {
   times = (1.0 / chance).round().to_int(high: 1_000_000_000) else return "under 1 in a billion"
