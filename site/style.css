@@ -21,6 +21,8 @@
 main { display: grid; grid-template-columns: minmax(0, 1fr) 21.5rem; gap: 2rem 1.5rem }
 .board { display: grid; gap: 0.6rem; align-content: start }
 
+.lower { display: grid; grid-column: 1 / -1; grid-template-columns: minmax(0, 1fr); gap: 2rem 0 }
+
 [data-tactic=press] { --tactic: var(--press) }
 [data-tactic=screen] { --tactic: var(--screen) }
 [data-tactic=stand_off] { --tactic: var(--stand-off) }
@@ -55,6 +57,10 @@ dialog { overflow-wrap: anywhere }
 /* On a wide, short window, the pitch is kept small enough to be seen whole with its tabs. */
 @media (width >= 80rem) {
   .app { max-width: clamp(80rem, 154dvh + 5rem, 110rem) }
+  .lower { grid-template: "plans grid" auto "opponent grid" 1fr / minmax(54rem, 3fr) minmax(0, 2fr) }
+  #plans { grid-area: plans }
+  #opponent { grid-area: opponent }
+  #by-match { grid-area: grid }
 }
 
 @media (width < 64rem) {

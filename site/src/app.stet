@@ -1,12 +1,14 @@
 import widgets/dialog
 import widgets/toasts
 import widgets/tooltips
+import ./state/by_match
 import ./state/commands
 import ./state/scouting
 import ./views/assistant_panel { AssistantPanel }
 import ./views/findings { Findings }
 import ./views/maps { Maps }
 import ./views/masthead { Masthead }
+import ./views/match_grid { MatchGrid }
 import ./views/opponent_panel { OpponentPanel }
 import ./views/plan_table { PlanTable }
 import ./views/housekeeping { RenameDialog }
@@ -29,8 +31,12 @@ view Page() {
       <aside class="readings" aria-label="What the plan does">
         <Verdict/><Findings/><RouteSummary/><ZoneCard/><AssistantPanel/>
       </aside>
-      <PlanTable/>
-      <OpponentPanel/>
+      // The grid comes last, so that a tick or the slider isn't moved by the rows that it adds.
+      <div class="lower">
+        <OpponentPanel/>
+        <PlanTable/>
+        if by_match.is_shown { <MatchGrid/> }
+      </div>
     </main>
     <RenameDialog/>
     <dialog.ConfirmDialog/>

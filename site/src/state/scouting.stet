@@ -6,7 +6,7 @@ import widgets/toasts
 import ../rules/counts { Counts }
 import ../rules/made_up { Matches, Team }
 import ../rules/opponent { Opponent, Reading }
-import ../rules/team { Arrival, is_same_name }
+import ../rules/team { Arrival, Match, is_same_name }
 import ./teams
 
 pub const usual_name = "Pasted opponent"
@@ -40,6 +40,13 @@ pub live is_loading = teams.is_loading and (@choice.scouted is not none or @choi
 pub live title: Text = @scouted?.name else @made_up_team.title
 pub live seen = @scouted?.total() else made_up.scout(@made_up_team, @choice.matches)
 pub live team = Opponent(@seen, @choice.reading)
+
+// The matches that `seen` is the sum of.
+pub live ticked = @scouted?.ticked() else numbered(made_up.play(@made_up_team, @choice.matches))
+
+fn numbered(played: [Counts]) -> List<Match> {
+  List.filled_by(played.size, at => Match { name: "Match {at + 1}", seen: played[at] })
+}
 
 task report_damage {
   run while @saved.is_unreadable

@@ -16,7 +16,3 @@ hgroup { margin-right: auto; overflow-wrap: anywhere }
 
 .open-plan[aria-current=true] svg { outline: 2px solid white; outline-offset: -2px }
 #plans :global(tr:has([aria-current=true])) { --row-background: rgb(255 255 255 / 0.05) }
-
-@media (width < 80rem) {
-  #plans { grid-column: 1 / -1 }
-}

@@ -1,6 +1,5 @@
 import test_tabs { BrowserTab, css, open_tab, role }
 import ../driver { matches, opponents, rows, text_of }
-import ../rules/count_sheet
 import ../rules/fixtures { riverside_events }
 
 with test_tabs
