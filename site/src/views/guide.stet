@@ -29,6 +29,27 @@ pub view Guide(on.close) {
       }
     </ul>
     <p>"They also favor passes to less guarded zones, as strongly as you set below the pitch."</p>
+    <h3>"Teams and matches"</h3>
+    <p>
+      "Each paste or file adds matches to a team that you name, and a match whose name the team already has replaces it. "
+      "The opponent is the sum of the ticked matches. If some of those have no shots or no turnovers and others do, that rate will be too low."
+    </p>
+    <h3>"Events"</h3>
+    <p>
+      "A sheet of events has the columns type, x, y, end_x and end_y, and perhaps outcome, team and match. "
+      "Choose its pitch, and whether y starts at their left or right. They attack toward higher x, and a point on a line belongs to the later column or the higher-numbered lane."
+    </p>
+    <p>
+      "A pass is completed if its outcome is blank or “complete”, and is otherwise a turnover where it was played from. "
+      "A carry into another zone is a pass, a shot or a goal is a shot, “lost” is a turnover, and other rows are skipped. "
+      "A possession starts at a match's first counted row, and after each shot or turnover. "
+      "If a point that's needed is missing or off the pitch, the whole sheet is refused."
+    </p>
+    <h3>"Match by match"</h3>
+    <p>
+      "With two or more matches, the grid tries each plan against each match alone, so you can see whether it wins only through one odd match. "
+      "The highest figure in a row is boxed, ties included, and each plan's tally counts its boxes. One match leaves most zones uncertain, so make little of a small gap."
+    </p>
     <h3>"How far to trust it"</h3>
     <p>
       "Each zone's counts are blended with {opponent.borrowed_actions.to_fixed(0)} actions of a typical team, and a zone with under {counts.enough_actions} of its own is hatched and has a question mark. "

@@ -44,3 +44,10 @@ test "the guide gives the effects that the model has" {
     "at least {regular} of their usual play from a zone, and that were either recorded at least twice or are at least {regular} of a typical team's",
   )
 }
+
+test "the guide explains teams, events and the grid" {
+  tab = open_tab("/")
+  tab.click("How it works")
+  expect tab.texts(css(".guide h3"))[1..4] == ["Teams and matches", "Events", "Match by match"]
+  expect tab.has_text(role(:dialog), "The opponent is the sum of the ticked matches.")
+}
