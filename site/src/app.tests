@@ -1,4 +1,5 @@
-import test_tabs { css, open_tab, role }
+import test_tabs { css, open_tab, role, wait }
+import ./rules/fixtures { riverside_events }
 
 with test_tabs
 
@@ -89,6 +90,32 @@ test "the longest names fit a phone, a tablet and a laptop" {
     expect not tab.overflows_horizontally(css("html"))
     tab.click("Paste counts")
     expect not tab.overflows_horizontally(role(:dialog))
+    tab.click("Cancel")
+  }
+}
+
+test "teams with long names, their events and their dialogs fit a phone" {
+  set_time_limit(2m)
+  name = "W".repeat(40)
+  tab = open_tab("/")
+  tab.resize(360, 740)
+  tab.type("Plan name", name)
+  for _ in 0..2 {
+    tab.click("Paste counts")
+    tab.paste("Counts", riverside_events.replace("Riverside", name).replace("Away", name))
+    tab.type("Pitch size", "120 × 80")
+    expect not tab.overflows_horizontally(role(:dialog))
+    expect not tab.overflows_horizontally(css("#preview > div"))
+    tab.click("Use these counts")
+  }
+
+  wait(1s)
+  expect tab.is_visible(css(".shortfall")) and tab.is_visible(css("#by-match"))
+  expect not tab.overflows_horizontally(css("html"))
+  expect not tab.overflows_horizontally(css("#matches"))
+  for button in ["Rename match", "Delete match", "Delete team"] {
+    tab.click("{button} {name}")
+    expect not tab.overflows_horizontally(css("dialog"))
     tab.click("Cancel")
   }
 }

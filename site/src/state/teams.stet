@@ -74,8 +74,8 @@ pub fn rename_match(name: Str, match_name: Str, typed: Str) -> Bool {
 pub fn remove(name: Str) { save(named(name), none) }
 
 pub fn remove_match(name: Str, match_name: Str) {
-  before = named(name) else return
-  save(before, before.without(match_name))
+  before = named(name)
+  save(before, before?.without(match_name))
 }
 
 // Only the records that differ are written, so other matches and teams aren't touched. Damaged

@@ -14,6 +14,9 @@ import ../state/scouting
 import ../state/teams
 import ./sheet_preview { SheetPreview }
 
+// With a season in the field, the browser takes a second over each key that's typed in the dialog.
+const longest_in_field = 500_000
+
 // A copy of the sheet, for after a reload, if there's room. Each tab has its own.
 live draft = storage.slot("draft of counts", "", area: :session, shows_notice: false)
 
@@ -114,14 +117,21 @@ pub view PasteDialog(on.close) {
     <form on.submit={submit()}>
       <h2>"Paste an opponent's counts or events"</h2>
       <Format/>
-      // The field keeps Tab until Escape is pressed, so that Escape mustn't close the dialog.
-      <code_view.CodeField
-        aria-label="Counts"
-        on.keydown.escape.prevent={}
-        autofocus
-        placeholder="from,to,count"
-        value={edit @sheet}
-      />
+      if @sheet.size > longest_in_field {
+        <div id="long-sheet" class="alert row">
+          "This sheet is too long to show here."
+          <button type="button" class="small" on.click={fill("")}>"Remove it"</button>
+        </div>
+      } else {
+        // The field keeps Tab until Escape is pressed, so that Escape mustn't close the dialog.
+        <code_view.CodeField
+          aria-label="Counts"
+          on.keydown.escape.prevent={}
+          autofocus
+          placeholder="from,to,count"
+          value={edit @sheet}
+        />
+      }
       <div class="row">
         <uploads.FileButton
           class="small"
@@ -170,6 +180,7 @@ view TeamName(text: Str) {
       placeholder={scouting.usual_name}
       text={text}
       options={@known}
+      no_options=""
       on.input={@typed_name = value}
       on.pick={@typed_name = value}
     >

@@ -26,19 +26,13 @@ pub view SheetPreview(team_name: Str, arrivals: List<Arrival>, skipped: Int?) {
   live names = team.names_for(@known, arrivals)
   live rows = rows_of(@names, arrivals)
   live columns = [
-    data_table.column("name", "Match", cell_class: "wrap"),
-    data_table.column("passes", "Passes"),
-    data_table.column("shots", "Shots"),
-    data_table.column("turnovers", "Turnovers"),
+    data_table.column("name", "Match", sortable: false, width: 56, cell_class: "wrap"),
+    data_table.column("passes", "Passes", sortable: false, width: 56),
+    data_table.column("shots", "Shots", sortable: false, width: 48),
+    data_table.column("turnovers", "Turnovers", sortable: false, width: 72),
   ]
   live table = data_table.table(@rows, row => row.name, @columns, is_paged: false)
 
-  <div id="preview">
-    <data_table.Table table={@table} label="Matches in the sheet" cards={false}/>
-    if skipped is some(count) {
-      <small id="skipped">"{count.with_noun("row was", "rows were")} skipped."</small>
-    }
-  </div>
   if @known is some(scouted) {
     replaced = @names.filter_map(name => scouted.position_of(name))
     if not replaced.is_empty() {
@@ -48,4 +42,10 @@ pub view SheetPreview(team_name: Str, arrivals: List<Arrival>, skipped: Int?) {
       </p>
     }
   }
+  <div id="preview">
+    <data_table.Table table={@table} label="Matches in the sheet" cards={false}/>
+    if skipped is some(count) {
+      <small id="skipped">"{count.with_noun("row was", "rows were")} skipped."</small>
+    }
+  </div>
 }
