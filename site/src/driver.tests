@@ -55,12 +55,13 @@ pub fn matches(tab: BrowserTab) -> List<Text> {
   tab.texts(css("#matches li")).map(row => if ticked.has(row) { row } else { "({row})" })
 }
 
-pub const left_match = rows(
-  "start,A3,40 A3,C1,36 A3,lost,4 C1,F1,30 C1,lost,6 F1,H3,20 F1,lost,10 H3,shot,12 H3,lost,8",
-)
+pub const left_match =
+  rows("start,A3,40 A3,C1,36 A3,lost,4 C1,F1,30 C1,lost,6 F1,H3,20 F1,lost,10 H3,shot,12 H3,lost,8")
+
 pub const right_match = left_match.replace("C1", "C5").replace("F1", "F5")
+
 pub const mixed_match = rows(
-  "start,A3,20 A3,C1,12 A3,C5,6 A3,lost,2 C1,F1,10 C1,lost,2 C5,F5,5 C5,lost,1 F1,H3,6 F1,lost,4 F5,H3,3 F5,lost,2 H3,shot,5 H3,lost,4",
+  "start,A3,20 A3,C1,12 A3,C5,6 A3,lost,2 C1,F1,10 C1,lost,2 C5,F5,5 C5,lost,1 F1,H3,6 F1,lost,4 F5,H3,3 F5,lost,2 H3,shot,5 H3,lost,4"
 )
 
 pub fn add_three_matches(tab: BrowserTab) {

@@ -14,7 +14,9 @@ pub fn Sheet.of(text: Str) -> Sheet {
   {
     if event_sheet.parse(text) is some(events) { return :events(events) }
     Sheet.counts(count_sheet.parse(text))
-  } catch mistake { :unread(mistake) }
+  } catch mistake {
+    :unread(mistake)
+  }
 }
 
 pub fn Sheet.preview(self, picked_team: Str, frame: Frame) -> Preview {

@@ -181,15 +181,33 @@ pub data Arrival { name: Text, seen: Counts }
 
 // The names that a sheet's matches will have in a team, which may be new.
 pub fn names_for(team: Team?, arrivals: [Arrival]) -> List<Text> {
+  claim result.size == arrivals.size
+  claim every at, name in result { is_given_or_unused(name, arrivals[at], team) }
+
   var taken = arrivals.map(arrival => arrival.name), names = List<Text>()
   if team is some(known) { taken.append(known.matches.map(one => one.name)) }
-  for arrival in arrivals {
+  for done, arrival in arrivals {
+    invariant names.size == done
+    invariant every at, earlier in names { is_given_or_unused(earlier, arrivals[at], team) }
+    invariant if team is some(known) {
+      every one in known.matches { taken.has(one.name) }
+    }
+
     name = name_or_unused(arrival.name, taken)
     taken.push(copy name)
     names.push(name)
   }
 
   names
+}
+
+spec fn is_given_or_unused(name: Str, arrival: Arrival, team: Team?) -> Bool {
+  name == unicode.trim(arrival.name)
+    or if team is some(known) {
+      every one in known.matches { not is_same_name(one.name, name) }
+    } else {
+      true
+    }
 }
 
 fn name_or_unused(typed: Str, taken: [Text]) -> Text {
@@ -210,15 +228,22 @@ pub fn with_arrivals(team: Team?, name: Str, arrivals: [Arrival]) -> Team {
   require arrivals.size > 0
 
   // A match that the sheet doesn't name is as it was, so one with a blank name replaces none.
-  claim if team is some(known) {
-    every at, one in known.matches {
-      (any arrival in arrivals { is_same_name(one.name, unicode.trim(arrival.name)) })
-        or result.matches.get(at) == one
-    }
-  }
+  claim if team is some(known) { keeps_unnamed(known, result, arrivals) }
 
   names = names_for(team, arrivals)
   var grown = team else Team { name, matches: [Match { name: names[0], seen: arrivals[0].seen }] }
-  for at, arrival in arrivals { grown.put(names[at], arrival.seen) }
+  for at, arrival in arrivals {
+    invariant if team is some(known) { keeps_unnamed(known, grown, arrivals) }
+
+    grown.put(names[at], arrival.seen)
+  }
+
   grown
+}
+
+spec fn keeps_unnamed(before: Team, after: Team, arrivals: [Arrival]) -> Bool {
+  before.matches.size <= after.matches.size and every at, one in before.matches {
+    (any arrival in arrivals { is_same_name(one.name, unicode.trim(arrival.name)) })
+      or after.matches[at] == one
+  }
 }

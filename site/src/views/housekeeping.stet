@@ -75,8 +75,12 @@ view RenameForm(subject: Subject) {
   <dialog.Dialog aria-label="Rename {subject.label()}" on.close={@renaming = none}>
     <form on.submit={submit()}>
       <h2>"Rename {subject.name()}"</h2>
-      <label>"New name" <input autofocus value={edit @typed} on.input={@is_refused = false}/></label>
-      if @is_refused { <p class="alert danger" role="alert">"That name is in use."</p> }
+      <label>
+        "New name" <input autofocus value={edit @typed} on.input={@is_refused = false}/>
+      </label>
+      if @is_refused {
+        <p class="alert danger" role="alert">"That name is in use."</p>
+      }
       <footer>
         <button type="button" on.click={@renaming = none}>"Cancel"</button>
         <button class="primary">"Rename"</button>

@@ -66,8 +66,11 @@ pub view PasteDialog(on.close) {
   }
 
   // Half-typed counts aren't a mistake yet, but events that don't fit the pitch are.
-  live misfit: Text? =
-    if @parsed is :events(_) and @preview is :refused(mistake) { mistake.explain() } else { none }
+  live misfit: Text? = if @parsed is :events(_) and @preview is :refused(mistake) {
+    mistake.explain()
+  } else {
+    none
+  }
 
   task forget_problem {
     restart on @sheet, @frame, @picked, @name
@@ -161,7 +164,9 @@ pub view PasteDialog(on.close) {
           skipped={if @parsed is :events(_) { counted.skipped } else { none }}
         />
       }
-      if (@problem else @misfit) is some(message) { <p class="alert danger" role="alert">{message}</p> }
+      if (@problem else @misfit) is some(message) {
+        <p class="alert danger" role="alert">{message}</p>
+      }
       <footer>
         <button type="button" on.click={on.close()}>"Cancel"</button>
         <button class="primary" disabled={teams.is_loading}>"Use these counts"</button>
