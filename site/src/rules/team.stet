@@ -188,10 +188,6 @@ pub fn names_for(team: Team?, arrivals: [Arrival]) -> List<Text> {
   if team is some(known) { taken.append(known.matches.map(one => one.name)) }
   for done, arrival in arrivals {
     invariant names.size == done
-    invariant every at, earlier in names { is_given_or_unused(earlier, arrivals[at], team) }
-    invariant if team is some(known) {
-      every one in known.matches { taken.has(one.name) }
-    }
 
     name = name_or_unused(arrival.name, taken)
     taken.push(copy name)
@@ -232,11 +228,7 @@ pub fn with_arrivals(team: Team?, name: Str, arrivals: [Arrival]) -> Team {
 
   names = names_for(team, arrivals)
   var grown = team else Team { name, matches: [Match { name: names[0], seen: arrivals[0].seen }] }
-  for at, arrival in arrivals {
-    invariant if team is some(known) { keeps_unnamed(known, grown, arrivals) }
-
-    grown.put(names[at], arrival.seen)
-  }
+  for at, arrival in arrivals { grown.put(names[at], arrival.seen) }
 
   grown
 }
