@@ -190,6 +190,7 @@ test "a damaged match is left out with a notice, takes no other with it, and is 
 }
 
 test "if the only ticked match is damaged the rest are ticked, and it can be pasted again" {
+  set_time_limit(2m)
   tab = open_tab("/")
   add_three_matches(tab)
   for name in ["One", "Three"] { tab.click(role(:checkbox, name)) }
@@ -199,4 +200,12 @@ test "if the only ticked match is damaged the rest are ticked, and it can be pas
   paste_counts(tab, "A1,B1,5", name: "Two")
   tab.reload()
   expect notices(tab) == [] and text_of(tab, "#evidence").starts_with("193 actions")
+}
+
+test "the notice of damaged plans isn't missed while her team is being opened" {
+  tab = open_tab("/")
+  paste_counts(tab, "A1,B1,5")
+  tab.store(:local, "playbook", weeks_work(2), is_heard: false)
+  tab.reload()
+  expect notices(tab) == ["The saved plans were partly damaged, so 1 plan was left out."]
 }

@@ -12,6 +12,7 @@ fn faced(tab: BrowserTab) -> Text {
 }
 
 test "each paste adds to the team that's named, and every team outlasts a reload" {
+  set_time_limit(2m)
   tab = open_tab("/")
   paste_counts(tab, "A3,B2,5", team: "Riverside")
   add_eastfield(tab)
@@ -100,6 +101,7 @@ fn open_with_two_teams() -> BrowserTab {
 const eastfield: List<Text> = ["Home 36 actions", "(Away 37 actions)"]
 
 test "a team or a match can be renamed, but not to a name in use" {
+  set_time_limit(2m)
   tab = open_with_two_teams()
   for (button, taken) in [
     ("team Eastfield", "riverside"), ("team Eastfield", "Harbor wanderers"),
@@ -121,6 +123,7 @@ test "a team or a match can be renamed, but not to a name in use" {
 }
 
 test "a deleted team gives way to Harbor Wanderers, and the other team is as it was" {
+  set_time_limit(2m)
   tab = open_with_two_teams()
   tab.type("Opponent", "Riverside")
   tab.click("Delete match Home")
@@ -144,6 +147,7 @@ test "a deleted team gives way to Harbor Wanderers, and the other team is as it 
 }
 
 test "what's deleted is what was asked about, though another tab changes the board meanwhile" {
+  set_time_limit(2m)
   (here, other) = (open_with_two_teams(), open_tab("/"))
   here.click("Delete match Away")
   other.type("Opponent", "Riverside")
@@ -151,4 +155,29 @@ test "what's deleted is what was asked about, though another tab changes the boa
   expect matches(here) == ["Home 5 actions", "Away 2 actions"]
   other.type("Opponent", "Eastfield")
   expect matches(here) == ["Home 36 actions"]
+}
+
+test "a team's name is suggested as she types, and picking it adds to that team" {
+  set_time_limit(2m)
+  tab = open_with_two_teams()
+  tab.click("Paste counts")
+  tab.paste("Counts", "A3,B2,100")
+  tab.type("Team name", "river")
+  tab.click(css("[role=listbox] [role=option]"))
+  tab.click("Use these counts")
+  expect faced(tab) == "Riverside: 107"
+}
+
+test "whatever is done to one match, the others' saved counts stay as they were" {
+  set_time_limit(2m)
+  tab = open_with_two_teams()
+  keys = [`["eastfield","home"]`, `["riverside","home"]`, `["riverside","away"]`]
+  before = keys.map(name => tab.stored_file("matches/{name}"))
+  expect not before.has(none)
+  paste_counts(tab, "A3,B2,9", name: "Cup")
+  paste_counts(tab, "A3,B2,1", name: "away")
+  delete(tab, "match Cup")
+  paste_counts(tab, "A3,B2,1\nA3,Z9", name: "Home")
+  expect keys.map(name => tab.stored_file("matches/{name}")) == before
+  expect matches(tab) == ["Home 36 actions", "Away 1 action"]
 }

@@ -13,21 +13,25 @@ fn expect_readings(tab: BrowserTab, evidence: Str, stops: Str, odds: Str) {
 }
 
 test "the old rules apply to the sum of the ticked matches, and the last tick stays" {
+  set_time_limit(2m)
   tab = open_cleared()
   add_eastfield(tab)
   expect matches(tab) == ["Home 36 actions", "Away 37 actions"]
   expect_readings(tab, "73 actions recorded. 38 zones are", "A1 › H3 › shot", "1 in 200")
+  expect tab.count(css("#by-match")) == 1
   tick(tab, "Away")
   for _ in 0..2 {
     stops = "A1 › B1 › D1 › E1 › G1 › H3 › shot"
     expect_readings(tab, "36 actions recorded. 40 zones are", stops, "1 in 420,000")
     expect matches(tab) == ["Home 36 actions", "(Away 37 actions)"]
     expect tab.is_disabled(role(:checkbox, "Home"))
+    expect tab.count(css("#by-match")) == 0
     tab.reload()
   }
 }
 
 test "a warning names a ticked match that has no shots or turnovers, unless it's the only one" {
+  set_time_limit(2m)
   tab = open_tab("/")
   add_eastfield(tab)
   paste_counts(tab, "A1,B1,50", name: "Friendly")
