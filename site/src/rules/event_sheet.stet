@@ -35,7 +35,7 @@ pub type Events { rows: List<Row>, team_names: List<Text>, match_names: List<Tex
 
 // Returns none if the text doesn't begin with a header of events.
 pub fn parse(text: Str) -> Events? fails Mistake {
-  separator = csv.guess_separator(text)
+  separator = csv.guess_separator(through_header(text))
   repaired = csv.repair(text, separator, csv.Leniency { quotes: :allow_bare })
   var reader = csv.reader(repaired, separator)
   if not next_row(edit reader) { return none }
@@ -64,6 +64,13 @@ pub fn parse(text: Str) -> Events? fails Mistake {
   }
 
   Events { rows, team_names: teams.spelled, match_names: matches.spelled }
+}
+
+// The header alone says what the separator is, since the rows' notes may be full of another.
+fn through_header(text: Str) -> Str {
+  start = text.bytes.find_where(byte => byte is 'a'..='z' | 'A'..='Z') else return text
+  length = text.bytes[start..].find_where(byte => byte is '\r' | '\n') else return text
+  text.first_bytes(start + length)
 }
 
 // A row of empty cells is a spreadsheet's blank line.

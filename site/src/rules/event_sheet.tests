@@ -129,3 +129,11 @@ test "any text under a header is read or explained" (text: Text) {
     return
   }
 }
+
+test "the header decides the separator, whatever the rows have in them" {
+  expect counted("type,x,y,end_x,end_y,match\n;\n;") fails Mistake.no_actions
+  text = "\n,,\ntype,x,y,end_x,end_y\na;b\nc;d\ne;f\nshot,1,1"
+  separated = each(text, text.replace(",", "\t"), text.replace(";", "|").replace(",", ";"))
+  expect counted(separated)
+    == Counted { matches: [arrival("", "start,A1,1 A1,shot,1")], skipped: 3 }
+}
