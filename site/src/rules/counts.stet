@@ -62,26 +62,26 @@ pub fn Counts.record(edit self, zone: Zone, event: Event, times: u32) -> Bool {
   true
 }
 
-pub fn Counts.add(edit self, more: Counts) {
+pub fn Counts.add(edit self, more: Counts, times: Count = 1) {
   claim every zone: Zone {
     every event: Event {
       @zones[zone].count_of(event)
-        == old @zones[zone].count_of(event) + more.zones[zone].count_of(event)
+        == old @zones[zone].count_of(event) + times * more.zones[zone].count_of(event)
     }
   }
 
-  for zone in 0..zone_count { @zones[zone].add(more.zones[zone]) }
+  for zone in 0..zone_count { @zones[zone].add(more.zones[zone], times) }
 }
 
-fn ZoneCounts.add(edit self, more: ZoneCounts) {
+fn ZoneCounts.add(edit self, more: ZoneCounts, times: Count) {
   claim every event: Event {
-    @count_of(event) == old @count_of(event) + more.count_of(event)
+    @count_of(event) == old @count_of(event) + times * more.count_of(event)
   }
 
-  for to in 0..zone_count { @passes[to] += more.passes[to] }
-  @shots += more.shots
-  @losses += more.losses
-  @starts += more.starts
+  for to in 0..zone_count { @passes[to] += times * more.passes[to] }
+  @shots += times * more.shots
+  @losses += times * more.losses
+  @starts += times * more.starts
 }
 
 // Whether `record` could have made these. Saved counts are held to this, so that no sum overflows.

@@ -15,7 +15,8 @@ pub table Reading | label: Str   | strength: F64 {
   ruthless        | "Ruthlessly" | 2.0
 }
 
-// Both lists have an entry for each zone, and are estimated from what was seen.
+// Both lists have an entry for each zone, and are estimated from what was seen. They follow any
+// weights that the matches have, and `seen` doesn't.
 pub data Opponent { seen: Counts, habits: List<Habit>, starts: List<F64>, reading: Reading }
 
 pub fn Opponent.new(seen: Counts, reading: Reading) -> Opponent {

@@ -3,10 +3,22 @@ import json { Json }
 import unicode { name_key }
 import ./counts { Counts, Event }
 import ./figures
+import ./opponent { Opponent, Reading }
 import ./pitch { Zone }
 
+pub const max_weight = 3
+
+// How many times a ticked match counts in working out how its team plays.
+pub type Weight = Int where 1 <= it <= max_weight
+
 // A team's matches are in order of their numbers, which are given out as they're added.
-pub data Match { name: Text, seen: Counts, is_ticked: Bool = true, number: Int = 0 }
+pub data Match {
+  name: Text,
+  seen: Counts,
+  is_ticked: Bool = true,
+  number: Int = 0,
+  weight: Weight = 1,
+}
 
 pub Match is Json
 
@@ -65,7 +77,7 @@ pub fn Team.position_of(self, name: Str) -> Int? {
 pub fn Team.ticked(self) -> List<Match> { @matches.filter(one => one.is_ticked) }
 
 pub fn Team.total(self) -> Counts {
-  // The opponent is exactly the sum of its ticked matches, each counted once.
+  // What was recorded is exactly the sum of the ticked matches, each counted once.
   claim every zone: Zone {
     every event: Event {
       result.zones[zone].count_of(event)
@@ -79,6 +91,23 @@ pub fn Team.total(self) -> Counts {
   }
 
   sum
+}
+
+fn Team.weighted_total(self) -> Counts {
+  var sum = Counts()
+  for one in @matches {
+    if one.is_ticked { sum.add(one.seen, times: one.weight) }
+  }
+
+  sum
+}
+
+pub fn Team.is_weighted(self) -> Bool { @matches.any(one => one.is_ticked and one.weight > 1) }
+
+// The weights change how they play, but aren't more evidence. A pass that was seen once in a match
+// at ×3 was still seen once.
+pub fn Team.as_opponent(self, reading: Reading) -> Opponent {
+  Opponent { ..Opponent(@weighted_total(), reading), seen: @total() }
 }
 
 // A typical rate is assumed only if no ticked match has any, so one that has none dilutes the rest.
@@ -122,7 +151,7 @@ pub fn Team.put(edit self, name: Str, seen: Counts) {
   if @position_of(name) is some(at) {
     @matches[at] = Match { ..@matches[at], seen, is_ticked: true }
   } else {
-    @matches.push(Match { name, seen, number: @matches[@matches.size - 1].number + 1 })
+    @matches.push(Match { name, seen, number: @matches[@matches.size - 1].number + 1, weight: 1 })
   }
 }
 
@@ -150,6 +179,11 @@ pub fn Team.set_tick(edit self, name: Str, is_ticked: Bool) {
   if is_ticked or @matches.any(one => one.is_ticked and not is_same_name(one.name, name)) {
     @matches[at].is_ticked = is_ticked
   }
+}
+
+pub fn Team.set_weight(edit self, name: Str, weight: Weight) {
+  at = @position_of(name) else return
+  @matches[at].weight = weight
 }
 
 pub fn Team.rename(edit self, name: Str) {
