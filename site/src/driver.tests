@@ -1,5 +1,5 @@
 // Steps and questions that the page's tests share.
-import test_tabs { BrowserTab, css, open_tab }
+import test_tabs { BrowserTab, css, open_tab, role, wait }
 import ./rules/pitch
 
 pub fn zone(name: Str) -> Text { css("#zone-{name}") }
@@ -49,10 +49,11 @@ pub fn add_eastfield(tab: BrowserTab) {
   paste_counts(tab, eastfield_away, team: " eastfield", name: "Away")
 }
 
-// Each match of the team on the board, as in "Home 36 actions", with brackets if it isn't ticked.
+// Each match of the team on the board, as in "Home 36 actions ×2", with brackets if it isn't
+// ticked. A weight of ×1 is left off.
 pub fn matches(tab: BrowserTab) -> List<Text> {
-  ticked = tab.texts(css("#matches li:has(:checked)"))
-  tab.texts(css("#matches li")).map(row => if ticked.has(row) { row } else { "({row})" })
+  ticked = tab.texts(css("#matches li:has(input:checked)"))
+  tab.texts(css("#matches li")).map(row => if ticked.has(row) { row } else { "({row})" }).map(row => row.replace(" ×1", ""))
 }
 
 pub const left_match =
@@ -68,4 +69,39 @@ pub fn add_three_matches(tab: BrowserTab) {
   for (name, sheet) in [("One", left_match), ("Two", right_match), ("Three", mixed_match)] {
     paste_counts(tab, sheet, team: "Rovers", name: name)
   }
+}
+
+pub fn tick(tab: BrowserTab, name: Str) { tab.click(role(:checkbox, name)) }
+
+pub fn rename(tab: BrowserTab, button: Str, name: Str) {
+  tab.click("Rename {button}")
+  tab.type("New name", name)
+  tab.click("Rename")
+}
+
+// Each row once it's worked out, with a star after each figure that's marked.
+pub fn grid(tab: BrowserTab) -> List<Text> {
+  wait(1s)
+  expect tab.count(css("#by-match .best")) == tab.count(css("#by-match .best + .sr-only"))
+  tab.texts(css("#by-match tbody tr:has(.share)"))
+    .map(row => row.replace(" best", "*").replace(" uncertain zones", ""))
+}
+
+pub fn tallies(tab: BrowserTab) -> Text { text_of(tab, "#by-match th:has(.tally)") }
+pub fn compared(tab: BrowserTab) -> Text { text_of(tab, "#plans tbody tr > :nth-child(3)") }
+
+pub fn open_with_left_and_right() -> BrowserTab {
+  tab = open_cleared()
+  for name in ["High press", "Low block"] {
+    tab.click("Delete {name}")
+    wait(1s)
+  }
+
+  tab.type("Plan name", "Left")
+  paint(tab, "Press", "C1 C1 C1")
+  tab.click("New plan")
+  tab.type("Plan name", "Right")
+  paint(tab, "Press", "C5 C5 C5")
+  add_three_matches(tab)
+  tab
 }

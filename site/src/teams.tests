@@ -1,7 +1,7 @@
 // The analyst's own teams: adding to them, and keeping them.
 import json
 import test_tabs { BrowserTab, css, open_blank_tab, open_tab, role, wait }
-import ./driver { add_eastfield, eastfield_home, matches, opponents, paste_counts, text_of }
+import ./driver { add_eastfield, eastfield_home, matches, opponents, paste_counts, rename, text_of }
 import ./rules/count_sheet
 
 with test_tabs
@@ -75,12 +75,6 @@ test "the earlier version's opponent is kept where it was until there's room to 
   tab.set_storage_full(false)
   tab.reload()
   expect faced(tab) == "Old Boys: 36"
-}
-
-fn rename(tab: BrowserTab, button: Str, name: Str) {
-  tab.click("Rename {button}")
-  tab.type("New name", name)
-  tab.click("Rename")
 }
 
 fn delete(tab: BrowserTab, button: Str) {

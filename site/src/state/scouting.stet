@@ -38,8 +38,11 @@ pub live made_up_team: Team = if @choice.scouted is none { @choice.made_up_team 
 
 pub live is_loading = teams.is_loading and (@choice.scouted is not none or @choice.faces_pasted)
 pub live title: Text = @scouted?.name else @made_up_team.title
+pub live is_weighted = @scouted?.is_weighted() else false
+
+// What was recorded, in which each action counts once whatever its match's weight.
 pub live seen = @scouted?.total() else made_up.scout(@made_up_team, @choice.matches)
-pub live team = Opponent(@seen, @choice.reading)
+pub live team = @scouted?.as_opponent(@choice.reading) else Opponent(@seen, @choice.reading)
 
 // The matches that `seen` is the sum of.
 pub live ticked = @scouted?.ticked() else numbered(made_up.play(@made_up_team, @choice.matches))

@@ -2,7 +2,7 @@
 import storage
 import widgets/toasts
 import ../rules/shelf { Filed }
-import ../rules/team { Arrival, Team, is_same_name }
+import ../rules/team { Arrival, Team, Weight, is_same_name }
 
 const saved_name = "matches"
 
@@ -51,6 +51,12 @@ pub fn add(name: Str, arrivals: [Arrival]) {
 pub fn set_tick(name: Str, match_name: Str, is_ticked: Bool) {
   var changed = named(name) else return
   changed.set_tick(match_name, is_ticked)
+  save(named(name), changed)
+}
+
+pub fn set_weight(name: Str, match_name: Str, weight: Weight) {
+  var changed = named(name) else return
+  changed.set_weight(match_name, weight)
   save(named(name), changed)
 }
 

@@ -1,34 +1,7 @@
-import test_tabs { BrowserTab, css, open_tab, role, wait }
-import ../driver { add_three_matches, open_cleared, paint, text_of }
+import test_tabs { css, open_tab, role }
+import ../driver { compared, grid, open_with_left_and_right, paint, tallies, text_of }
 
 with test_tabs
-
-// Each row once it's worked out, with a star after each figure that's marked.
-fn grid(tab: BrowserTab) -> List<Text> {
-  wait(1s)
-  expect tab.count(css("#by-match .best")) == tab.count(css("#by-match .best + .sr-only"))
-  tab.texts(css("#by-match tbody tr:has(.share)"))
-    .map(row => row.replace(" best", "*").replace(" uncertain zones", ""))
-}
-
-fn tallies(tab: BrowserTab) -> Text { text_of(tab, "#by-match th:has(.tally)") }
-fn compared(tab: BrowserTab) -> Text { text_of(tab, "#plans tbody tr > :nth-child(3)") }
-
-fn open_with_left_and_right() -> BrowserTab {
-  tab = open_cleared()
-  for name in ["High press", "Low block"] {
-    tab.click("Delete {name}")
-    wait(1s)
-  }
-
-  tab.type("Plan name", "Left")
-  paint(tab, "Press", "C1 C1 C1")
-  tab.click("New plan")
-  tab.type("Plan name", "Right")
-  paint(tab, "Press", "C5 C5 C5")
-  add_three_matches(tab)
-  tab
-}
 
 test "each plan meets each ticked match alone, and the best are marked and tallied" {
   set_time_limit(2m)

@@ -1,5 +1,5 @@
-// The matches of one of her own teams, and which of them count.
-import ../rules/team { Match, Team }
+// The matches of one of her own teams, which of them count, and how many times.
+import ../rules/team { Match, Team, Weight, max_weight }
 import ../state/teams
 import ./housekeeping { RenameAndDelete }
 
@@ -31,6 +31,15 @@ view MatchRow(team_name: Str, one: Match, is_last_tick: Bool) {
       <span>{one.name}</span>
     </label>
     <small class="muted">{one.seen.actions().with_noun("action", "actions")}</small>
+    <select
+      aria-label="Weight of {one.name}"
+      value={Int(one.weight)}
+      on.change={
+        if Weight.of(value) is some(weight) { teams.set_weight(team_name, one.name, weight) }
+      }
+    >
+      for weight in 1..=max_weight { <option value={weight}>"×{weight}"</option> }
+    </select>
     <RenameAndDelete team_name={team_name} match_name={one.name}/>
   </li>
 }

@@ -1,9 +1,7 @@
 import test_tabs { BrowserTab, css, open_tab, role, wait }
-import ../driver { add_eastfield, matches, open_cleared, paint, paste_counts, text_of }
+import ../driver { add_eastfield, matches, open_cleared, paint, paste_counts, text_of, tick }
 
 with test_tabs
-
-fn tick(tab: BrowserTab, name: Str) { tab.click(role(:checkbox, name)) }
 
 fn expect_readings(tab: BrowserTab, evidence: Str, stops: Str, odds: Str) {
   paint(tab, "Inspect", "A1")

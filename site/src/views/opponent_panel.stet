@@ -16,6 +16,8 @@ pub view OpponentPanel() {
         <p>
           if scouting.scouted is none {
             "Made up. {scouting.made_up_team.summary}."
+          } else if scouting.is_weighted {
+            "The ticked matches, weighted."
           } else {
             "The sum of the ticked matches."
           }

@@ -3,6 +3,9 @@
 header { display: flex; flex-wrap: wrap; align-items: center; gap: 0.5rem; margin-bottom: 0.6rem }
 hgroup { margin-right: auto; overflow-wrap: anywhere }
 
+/* It adds no height, so the list of matches below doesn't move as a weight is set. */
+.badge { margin: -0.5rem 0 -0.5rem 0.3rem; vertical-align: middle }
+
 .open-plan { display: flex; align-items: center; gap: 0.8rem; font-weight: 600; text-align: start; overflow-wrap: anywhere }
 
 .open-plan svg {

@@ -52,7 +52,10 @@ pub view PlanTable() {
   <section id="plans">
     <header>
       <hgroup>
-        <h2>"Compare plans"</h2>
+        <h2>
+          "Compare plans"
+          if scouting.is_weighted { " "<span class="badge primary">"The opponent is weighted"</span> }
+        </h2>
         <p>"Each is up against {scouting.title}, for 100 possessions."</p>
       </hgroup>
       <button on.click={plans.duplicate()}><Icon name={icons.copy_plus}/>"Copy this plan"</button>
