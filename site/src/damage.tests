@@ -168,10 +168,12 @@ test "a damaged match is left out with a notice, takes no other with it, and is 
   add_eastfield(tab)
   add_three_matches(tab)
   sound = stored_text(tab, "matches/{match_two}")
-  damaged = match each("below zero", "too large", "cut off", "renamed") {
+  damaged = match each("below zero", "too large", "cut off", "×0", "×4", "renamed") {
     "below zero" => sound.replace(`"shots":12`, `"shots":-1`)
     "too large" => sound.replace(`"shots":12`, `"shots":4294967296`)
     "cut off" => Text(sound.first_bytes(400))
+    "×0" => sound.replace(`"weight":1`, `"weight":0`)
+    "×4" => sound.replace(`"weight":1`, `"weight":4`)
     else => sound.replace(`"Two"`, `"One"`)
   }
 

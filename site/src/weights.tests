@@ -1,9 +1,12 @@
 // Letting a match count double or triple.
-import test_tabs { BrowserTab, css, open_blank_tab, open_tab, role }
+import json
+import test_tabs { BrowserTab, css, open_blank_tab, open_tab, role, wait }
 import ./driver {
-  add_three_matches, compared, grid, matches, open_with_left_and_right, paste_counts, rename,
-  right_match, tallies, text_of, tick,
+  add_three_matches, compared, eastfield_home, grid, left_match, matches, mixed_match, open_cleared,
+  open_with_left_and_right, paint, painted, paste_counts, rename, right_match, tallies, text_of,
+  tick,
 }
+import ./rules/count_sheet
 
 with test_tabs
 
@@ -106,4 +109,120 @@ test "a phone has room for a weight beside a long name" {
   expect tab.bounding_box(css("#matches label span")).height < 50.0
   expect tab.bounding_box("Weight of {name}").height >= 40.0
   for part in [css("html"), css("#matches")] { expect not tab.overflows_horizontally(part) }
+}
+
+// Eastfield were seen 16 times in A1, and played to H3 just once.
+test "a weight makes no zone certain, and no freak pass part of a route" {
+  set_time_limit(2m)
+  tab = open_cleared()
+  paste_counts(tab, eastfield_home, team: "Eastfield", name: "Home")
+  paint(tab, "Inspect", "A1")
+  before = text_of(tab, "#zone-danger")
+  weigh(tab, "Home", 3)
+  expect text_of(tab, "#zone-danger") != before and says_weighted(tab)
+  expect text_of(tab, "#evidence").starts_with("36 actions recorded. 40 zones are uncertain")
+  expect tab.count(css(".zone.uncertain")) == 40
+  expect text_of(tab, "#zone-actions") == "16, so uncertain"
+  expect text_of(tab, "#route-stops").starts_with("A1? › B1? › ")
+
+  tab.click("Paste counts")
+  tab.click("Fill in from Eastfield")
+  expect count_sheet.parse(tab.value("Counts")) == count_sheet.parse(eastfield_home)
+}
+
+// Each map's figures, and then where the assistant puts three points.
+fn maps_and_advice(tab: BrowserTab) -> List<Text> {
+  var found = List<Text>()
+  for map in ["Danger", "Prevented", "Ball wins", "Open space"] {
+    tab.click(role(:tab, map))
+    found.push(text_of(tab, ".zone .figure").replace("?", ""))
+  }
+
+  tab.click("Concede less")
+  wait(1s)
+  found.push(["press", "screen", "stand_off"].map(tactic => painted(tab, tactic)).join(" | "))
+  tab.click("Undo")
+  found
+}
+
+test "the maps and the assistant take a match at ×3 as they would three copies of it" {
+  set_time_limit(3m)
+  tab = open_cleared()
+  tab.type("Budget", "4")
+
+  // The assistant can't then press in A3, which is best whichever wing they favor.
+  paint(tab, "Screen", "A3")
+  add_three_matches(tab)
+  plain = maps_and_advice(tab)
+  weigh(tab, "Two", 3)
+  weighted = maps_and_advice(tab)
+  for at, found in weighted { expect found != plain[at] }
+
+  weigh(tab, "Two", 1)
+  for _ in 0..2 { paste_counts(tab, right_match) }
+  expect maps_and_advice(tab) == weighted
+}
+
+test "a ticked match's weight stops the assistant and starts the watched tally over" {
+  set_time_limit(2m)
+  tab = open_cleared()
+  paste_counts(tab, "start,A3,1000\nA3,lost,1000\nH3,shot,1", name: "One")
+  tab.set_frame_rate(10)
+  tab.click("Watch them play")
+  wait(2s)
+  expect not text_of(tab, "#tally").starts_with("0 won")
+  weigh(tab, "One", 2)
+  expect text_of(tab, "#tally") == "0 won · 0 missed · 0 scored"
+
+  tab.click("Concede less")
+  weigh(tab, "One", 3)
+  wait(1s)
+  expect text_of(tab, "#plans tbody tr > :nth-child(2)").starts_with("1 of 24")
+}
+
+test "two tabs keep each other's weights, and a weight rewrites no other match" {
+  set_time_limit(2m)
+  (here, other) = (open_tab("/"), open_tab("/"))
+  add_three_matches(here)
+  tick(here, "Three")
+  three = here.stored_file(`matches/["rovers","three"]`)
+  other.focus("Weight of One")
+  weigh(here, "Two", 3)
+  other.press("down")
+  for tab in [here, other] {
+    expect matches(tab) == ["One 126 actions ×2", "Two 126 actions ×3", "(Three 62 actions)"]
+  }
+
+  expect three is not none and here.stored_file(`matches/["rovers","three"]`) == three
+}
+
+test "matches that were saved before there were weights open at ×1, with no notice" {
+  set_time_limit(3m)
+  tab = open_with_left_and_right()
+  for number, (name, sheet) in [("One", left_match), ("Two", right_match), ("Three", mixed_match)] {
+    seen = json.encode(count_sheet.parse(sheet))
+    saved = `{"team_name":"Rovers","played":{"name":"`
+      + name
+      + `","seen":`
+      + seen
+      + ",\"is_ticked\":true,\"number\":{number}}}"
+    tab.store_file("matches/[\"rovers\",\"{name.lower_ascii()}\"]", saved.bytes)
+  }
+
+  tab.reload()
+  tab.click("Open Left")
+  expect weights(tab) == "1 1 1" and tab.count(css(".toast")) == 0 and not says_weighted(tab)
+  expect compared(tab) == "15% | 12%" and goals(tab) == "4.66 → 3.99"
+}
+
+test "a made-up team has no weights, even after a team that has" {
+  set_time_limit(2m)
+  tab = open_tab("/")
+  expect goals(tab) == "1.23 → 1.02" and tab.count(css("#opponent select")) == 0
+  paste_counts(tab, left_match, name: "Match 1")
+  weigh(tab, "Match 1", 3)
+  expect tab.count(css("#opponent select")) == 1
+  tab.type("Opponent", "Harbor Wanderers")
+  expect goals(tab) == "1.23 → 1.02" and tab.count(css("#opponent select")) == 0
+  expect not says_weighted(tab)
 }

@@ -49,6 +49,9 @@ test "matches whose counts are each as large as can be add up exactly" {
   tab = open_tab("/")
   for _ in 0..2 { paste_counts(tab, "A3,B2,4294967295") }
   expect text_of(tab, "#evidence").starts_with("8,589,934,590 actions")
+  tab.type("Weight of Match 1", "×3")
+  tab.reload()
+  expect matches(tab) == ["Match 1 4,294,967,295 actions ×3", "Match 2 4,294,967,295 actions"]
 }
 
 test "a tick is a change of opponent, which stops the assistant" {
