@@ -34,6 +34,10 @@ pub view Guide(on.close) {
       "Each paste or file adds matches to a team that you name, and a match whose name the team already has replaces it. "
       "The opponent is the sum of the ticked matches. If some of those have no shots or no turnovers and others do, that rate will be too low."
     </p>
+    <p>
+      "Give one of your own matches a weight of ×2 or ×3, beside it in the list, if it says more than the others. While it's ticked, its passes, shots, turnovers and starts count that many times in working out how they play. "
+      "A weight isn't more evidence, so an action is still recorded just once: it makes no zone certain, and a pass that was seen once is still seen once."
+    </p>
     <h3>"Events"</h3>
     <p>
       "A sheet of events has the columns type, x, y, end_x and end_y, and perhaps outcome, team and match. "
@@ -47,7 +51,7 @@ pub view Guide(on.close) {
     </p>
     <h3>"Match by match"</h3>
     <p>
-      "With two or more matches, the grid tries each plan against each match alone, so you can see whether it wins only through one odd match. "
+      "With two or more matches, the grid tries each plan against each match alone, at ×1, so you can see whether it wins only through one odd match. "
       "The highest figure in a row is boxed, ties included, and each plan's tally counts its boxes. One match leaves most zones uncertain, so make little of a small gap."
     </p>
     <h3>"How far to trust it"</h3>

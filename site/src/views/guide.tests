@@ -45,9 +45,11 @@ test "the guide gives the effects that the model has" {
   )
 }
 
-test "the guide explains teams, events and the grid" {
+test "the guide explains teams, weights, events and the grid" {
   tab = open_tab("/")
   tab.click("How it works")
   expect tab.texts(css(".guide h3"))[1..4] == ["Teams and matches", "Events", "Match by match"]
   expect tab.has_text(role(:dialog), "The opponent is the sum of the ticked matches.")
+  expect tab.has_text(role(:dialog), "a weight of ×2 or ×3")
+  expect tab.has_text(role(:dialog), "each match alone, at ×1")
 }
