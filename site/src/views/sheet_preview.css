@@ -1,3 +1,6 @@
+/* In a short window the preview starts below the dialog's edge, so its count waits there. */
+#match-count { position: sticky; bottom: -1.5rem; margin: -0.4rem -0.3rem -1rem; padding: 0.4rem 0.55rem; background: var(--popover); font-weight: 600 }
+
 #preview { min-width: 0; font-size: 0.88rem }
 #preview > :global(div) { max-height: 13rem }
 #skipped { color: var(--muted-foreground) }

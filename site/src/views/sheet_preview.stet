@@ -33,6 +33,7 @@ pub view SheetPreview(team_name: Str, arrivals: List<Arrival>, skipped: Int?) {
   ]
   live table = data_table.table(@rows, row => row.name, @columns, is_paged: false)
 
+  <p id="match-count" role="status">{arrivals.size.with_noun("match", "matches")}</p>
   if @known is some(scouted) {
     replaced = @names.filter_map(name => scouted.position_of(name))
     if not replaced.is_empty() {

@@ -20,6 +20,7 @@ test "events are previewed, added, replaced after a warning, and refused whole" 
   paste_events(tab, riverside_events, "120 × 80")
   tab.type("Team in the sheet", "Hillcrest")
   expect tab.value("Team name") == "Hillcrest" and previewed(tab) == ["Home 1 0 0"]
+  expect text_of(tab, "#match-count") == "1 match"
   tab.type("Team in the sheet", "Riverside")
   expect tab.value("Team name") == "Riverside" and previewed(tab) == ["Home 3 1 1", "Away 1 0 1"]
   expect text_of(tab, "#skipped") == "2 rows were skipped." and text_of(tab, "#replaced") == ""
@@ -65,4 +66,22 @@ test "a name that she has typed outlasts the one that's offered" {
   tab.type("Team in the sheet", "Hillcrest")
   tab.click("Use these counts")
   expect text_of(tab, "#opponent h2") == "Hillcrest Town" and matches(tab) == ["Home 1 action"]
+}
+
+test "a sheet of 8 matches says so without scrolling, and that hides no field that's in use" {
+  (width, height) = each((1440, 900), (1440, 700), (360, 740))
+  tab = open_tab("/")
+  tab.resize(width, height)
+  tab.click("Paste counts")
+  rounds = List.filled_by(8, round => "Round {round + 1},Riverside,shot,90,50\n")
+  tab.paste("Counts", "match,team,type,x,y,end_x,end_y\n{rounds.join("")}")
+  expect text_of(tab, "#match-count") == "8 matches"
+  (count, frame) = (tab.bounding_box(css("#match-count")), tab.bounding_box(role(:dialog)))
+  expect frame.y < count.y and count.y + count.height <= frame.y + frame.height
+
+  tab.focus("Team in the sheet")
+  tab.press("tab")
+  field = tab.bounding_box("Team name")
+  expect tab.is_focused("Team name")
+  expect field.y + field.height <= tab.bounding_box(css("#match-count")).y
 }
