@@ -33,7 +33,7 @@ pub view MatchGrid() {
 
   live table = data_table.table(@rows, row => row.name, @columns, is_paged: false)
 
-  <section id="by-match" aria-busy={not @is_settled}>
+  <section id="by-match" style.--plans="{@plan_names.size}" aria-busy={not @is_settled}>
     <hgroup>
       <h2>"Match by match"</h2>
       <p>"The share prevented against each match alone."</p>

@@ -1,5 +1,7 @@
-import test_tabs { css, open_tab, role }
-import ../driver { compared, grid, open_with_left_and_right, paint, tallies, text_of }
+import test_tabs { css, open_tab, role, wait }
+import ../driver {
+  compared, grid, left_match, paste_counts, open_with_left_and_right, paint, tallies, text_of,
+}
 
 with test_tabs
 
@@ -48,4 +50,21 @@ test "a made-up team has a row for each match that's scouted, and its figures ar
   expect grid(tab) == []
   expect six[0].replace("*", "")
     == "Match 1 {tab.count(css(".zone.uncertain"))} {compared(tab).replace(" | ", " ")}"
+}
+
+// A short window makes the page narrower.
+test "on a laptop a long name takes two lines at most, and three plans still fit" {
+  set_time_limit(2m)
+  tab = open_tab("/")
+  for name in ["Cup", "Northgate Athletic (H) round 1"] {
+    paste_counts(tab, left_match, name: name)
+  }
+
+  for (width, height) in [(1440, 900), (1440, 700), (1280, 650)] {
+    tab.resize(width, height)
+    wait(1s)
+    [short, long] = tab.bounding_boxes(css("#by-match .name")) else panic("there are two matches")
+    expect long.height < 2.5 * short.height and tab.count(css("#by-match .tally")) == 3
+    expect not tab.overflows_horizontally(css("#by-match > div"))
+  }
 }
