@@ -53,7 +53,9 @@ pub fn add_eastfield(tab: BrowserTab) {
 // ticked. A weight of ×1 is left off.
 pub fn matches(tab: BrowserTab) -> List<Text> {
   ticked = tab.texts(css("#matches li:has(input:checked)"))
-  tab.texts(css("#matches li")).map(row => if ticked.has(row) { row } else { "({row})" }).map(row => row.replace(" ×1", ""))
+  tab.texts(css("#matches li"))
+    .map(row => if ticked.has(row) { row } else { "({row})" })
+    .map(row => row.replace(" ×1", ""))
 }
 
 pub const left_match =

@@ -84,6 +84,28 @@ fn ZoneCounts.add(edit self, more: ZoneCounts, times: Count) {
   @starts += times * more.starts
 }
 
+// Counts that agree on every event in every zone are the same.
+pub proof fn agreeing_are_equal(a: Counts, b: Counts) {
+  require every zone: Zone {
+    every event: Event {
+      a.zones[zone].count_of(event) == b.zones[zone].count_of(event)
+    }
+  }
+
+  claim a == b
+
+  prove every zone: Zone { a.zones[zone] == b.zones[zone] } by {
+    spec (here, there) = (a.zones[zone], b.zones[zone])
+    prove every to: Zone { here.passes[to] == there.passes[to] } by {
+      prove here.count_of(:pass(to)) == there.count_of(:pass(to))
+    }
+
+    prove here.count_of(:shot) == there.count_of(:shot)
+    prove here.count_of(:loss) == there.count_of(:loss)
+    prove here.count_of(:start) == there.count_of(:start)
+  }
+}
+
 // Whether `record` could have made these. Saved counts are held to this, so that no sum overflows.
 pub fn Counts.fit_a_match(self) -> Bool {
   @zones.all(here => {

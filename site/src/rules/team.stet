@@ -94,6 +94,17 @@ pub fn Team.total(self) -> Counts {
 }
 
 fn Team.weighted_total(self) -> Counts {
+  // A ticked match counts as many times as its weight, and an unticked one counts for nothing.
+  claim every zone: Zone {
+    every event: Event {
+      result.zones[zone].count_of(event) == @matches.sum(one => if one.is_ticked {
+        one.weight * one.seen.zones[zone].count_of(event)
+      } else {
+        0
+      })
+    }
+  }
+
   var sum = Counts()
   for one in @matches {
     if one.is_ticked { sum.add(one.seen, times: one.weight) }
@@ -102,12 +113,31 @@ fn Team.weighted_total(self) -> Counts {
   sum
 }
 
-pub fn Team.is_weighted(self) -> Bool { @matches.any(one => one.is_ticked and one.weight > 1) }
+pub fn Team.is_weighted(self) -> Bool {
+  claim result == not every one in @ticked() { one.weight == 1 }
+
+  @matches.any(one => one.is_ticked and one.weight > 1)
+}
 
 // The weights change how they play, but aren't more evidence. A pass that was seen once in a match
 // at ×3 was still seen once.
 pub fn Team.as_opponent(self, reading: Reading) -> Opponent {
-  Opponent { ..Opponent(@weighted_total(), reading), seen: @total() }
+  spec played = Opponent(@weighted_total(), reading)
+  claim identical(result.habits, played.habits) and identical(result.starts, played.starts)
+  claim result.reading == reading
+
+  // No weight makes a thin zone certain, or lets a route use a freak pass.
+  claim result.seen == @total()
+
+  // With every ticked match at ×1, the opponent is just what it would be with no weights.
+  claim if not @is_weighted() { identical(result, Opponent(@total(), reading)) }
+
+  (weighted, seen) = (@weighted_total(), @total())
+  if not @is_weighted() {
+    proof counts.agreeing_are_equal(weighted, seen)
+  }
+
+  Opponent { ..Opponent(weighted, reading), seen }
 }
 
 // A typical rate is assumed only if no ticked match has any, so one that has none dilutes the rest.
@@ -148,10 +178,19 @@ pub fn Team.put(edit self, name: Str, seen: Counts) {
   // No other match changes.
   claim every at, one in before { is_same_name(one.name, name) or @matches[at] == one }
 
+  // A match that's replaced keeps its weight, and a new one is ×1.
+  claim keeps_weights(before, @matches)
+
   if @position_of(name) is some(at) {
     @matches[at] = Match { ..@matches[at], seen, is_ticked: true }
   } else {
     @matches.push(Match { name, seen, number: @matches[@matches.size - 1].number + 1, weight: 1 })
+  }
+}
+
+spec fn keeps_weights(before: [Match], after: [Match]) -> Bool {
+  every at, one in after {
+    one.weight == if at < before.size { before[at].weight } else { 1 }
   }
 }
 
@@ -182,6 +221,14 @@ pub fn Team.set_tick(edit self, name: Str, is_ticked: Bool) {
 }
 
 pub fn Team.set_weight(edit self, name: Str, weight: Weight) {
+  spec before = old @matches
+  claim @name == old @name and @matches.size == before.size
+
+  // No counts and no ticks change, and no other match's weight.
+  claim every at, one in before {
+    @matches[at] == if is_same_name(one.name, name) { Match { ..one, weight } } else { one }
+  }
+
   at = @position_of(name) else return
   @matches[at].weight = weight
 }
@@ -259,6 +306,7 @@ pub fn with_arrivals(team: Team?, name: Str, arrivals: [Arrival]) -> Team {
 
   // A match that the sheet doesn't name is as it was, so one with a blank name replaces none.
   claim if team is some(known) { keeps_unnamed(known, result, arrivals) }
+  claim keeps_weights(if team is some(known) { known.matches } else { [] }, result.matches)
 
   names = names_for(team, arrivals)
   var grown = team else Team { name, matches: [Match { name: names[0], seen: arrivals[0].seen }] }

@@ -54,7 +54,9 @@ pub view PlanTable() {
       <hgroup>
         <h2>
           "Compare plans"
-          if scouting.is_weighted { " "<span class="badge primary">"The opponent is weighted"</span> }
+          if scouting.is_weighted {
+            " "<span class="badge primary">"The opponent is weighted"</span>
+          }
         </h2>
         <p>"Each is up against {scouting.title}, for 100 possessions."</p>
       </hgroup>
