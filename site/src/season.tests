@@ -30,10 +30,16 @@ test "a file of 38 matches of 3,000 events loads as 38 matches" {
   tab.click("Put it back")
   expect tab.value("Team name") == "Riverside" and tab.count(css("textarea")) == 0
   expect tab.texts(css("#preview tbody tr:has(td + td)"))[0] == "Round 1 1300 100 100"
+  expect text_of(tab, "#match-count") == "38 matches"
   tab.click("Use these counts")
   tab.reload()
   expect matches(tab) == List.filled_by(38, at => "Round {at + 1} 1,500 actions")
   wait(1s)
+  expect tab.count(css("#by-match tbody tr:has(.best)")) == 38
+
+  // The grid has nothing to work out again.
+  tab.type("Weight of Round 38", "×3")
+  expect matches(tab)[37] == "Round 38 1,500 actions ×3"
   expect tab.count(css("#by-match tbody tr:has(.best)")) == 38
 }
 
