@@ -31,3 +31,31 @@ Each of these was seen. None breaks a written rule, but each could hurt an analy
 4. **Should a reload keep the side that y starts at?** It keeps the unused sheet, but puts "Their right" back to "Their left", which swaps the wings unless she notices.
 5. **Should "Put it back" offer back what it replaces?** Whatever she has typed since "Fill in from" is written over, with no such offer.
 6. **Is it enough to have no backup?** Killing the browser half a second after a dab lost that dab, with no notice. A weight that was set just before it was kept.
+
+## 2027-01-09, of bc06dc0
+
+A second look, where the review above didn't go. The code hasn't changed since, so its bugs and questions still stand. Tried on the built page, in Chromium:
+- 30 random opponents and plans, against a separate model: all four maps, the question marks, the ball wins and the open spaces, and both routes and the card's percents from 90 zones. All agreed. A minute of "Watch them play" was in line with it too.
+- Strokes that leave the pitch, two fingers, shortcuts in dialogs and lists, deleting from a sorted table, and stopping or undoing the assistant.
+- Damaged plans, matches and opponents, blocked storage, renaming a team with storage full, and a tab that was frozen or left by Back while another saved.
+- Some 35 more sheets, typing in the field, a 3.6 MB paste, and 20 teams of 38 matches, which opened in about a second.
+
+No saved work was lost, and no figure was wrong for the counts that were read. There's one new bug, and it's small.
+
+### Bugs
+
+**1. The dialog asks for "commas or tabs", but a row that's typed with the Tab key is dropped or refused.**
+- *Input:* Open "Paste counts", and paste the rows `team,type,x,y,end_x,end_y` and `Rovers,pass,5,50,90,50` with tabs for the commas, as a spreadsheet gives them. On the next line type Rovers, Tab, shot, Tab, 90, Tab, 50. Click "Use these counts".
+- *Right answer:* The match has 1 pass and 1 shot, as it does when that same row is pasted. The dialog offers tabs, and the field takes the key and shows a gap like those in the rows above.
+- *What it did:* Each Tab wrote two spaces. The preview had 1 pass, 0 shots and "0 rows were skipped", and the match was saved with 1 action. With counts, typing A3, Tab, B2, Tab, 14 is refused with "Line 1 should be from, to and a count".
+
+### For the owner to decide
+
+Each of these was seen. None breaks a written rule.
+
+1. **Should one shot be enough to end the typical rate?** The rows `A3,C1,360 C1,F1,300 F1,H3,200 H3,G3,100 A3,lost,40 C1,lost,60 F1,lost,100 H3,lost,80` give 2.95 goals unpainted, with a note that shots were assumed. Adding `H3,goal,1` cuts that to 0.75, and the note goes. So a record of passes and goals alone makes a team look far safer for having scored.
+2. **Should ditto marks be able to swallow rows?** In a sheet of events with a column of notes, two notes that are just `"` are read as one quoted cell. The second's row and all those between are lost, and the preview says "0 rows were skipped".
+3. **Should a sheet of counts heed its header?** Under `from,to,minute`, the rows `A3,B2,44` and `G3,shot,45` are read as 44 passes and 45 shots, and not one of each.
+4. **Should a blank match mean the one above?** If a sheet names each match only on its first row, as merged cells do, each named match gets that one row. All the other rows, from every match, are pooled as "Match 1". The preview does show it.
+5. **Should Ctrl+Z say what it undid?** At 1,366 × 650, paint A5, delete a match, and press Ctrl+Z. The match stays deleted, as she was told, but A5's paint goes, with the pitch scrolled out of sight and no message.
+6. **Should the pitch fit a phone that's on its side?** At 844 × 390 it's taller than the screen, and leaves about 43 pixels at each side to scroll by. A swipe up the middle didn't scroll, and painted Press in D2, D3 and D4.
