@@ -34,6 +34,26 @@ pub fn paste_counts(tab: BrowserTab, sheet: Str, team: Str? = none, name: Str? =
   tab.click("Use these counts")
 }
 
+// The top and bottom of what shows of something in a dialog, measured from its own top. Whatever
+// may lie over a dialog hides all that's below its top edge.
+pub fn part_in_sight(tab: BrowserTab, target: Str) -> (F64, F64) {
+  (box, frame) = (tab.bounding_box(target), tab.bounding_box(role(:dialog)))
+  var bottom = min(box.y + box.height, frame.y + frame.height)
+  covers = css(".toast, .floating-panel, #match-count")
+  if tab.is_visible(covers) {
+    for cover in tab.bounding_boxes(covers) {
+      if cover.overlaps(box) { bottom = min(bottom, cover.y) }
+    }
+  }
+
+  (max(frame.y - box.y, 0.0), bottom - box.y)
+}
+
+pub fn is_in_sight(tab: BrowserTab, target: Str) -> Bool {
+  (top, bottom) = part_in_sight(tab, target)
+  top == 0.0 and bottom > tab.bounding_box(target).height - 0.5
+}
+
 pub fn opponents(tab: BrowserTab) -> List<Text> {
   tab.texts(css("select[aria-label=Opponent] option"))
 }
