@@ -1,6 +1,6 @@
 // A warning or a refusal in a dialog has to be where she can see it, whatever the window's size.
 import test_tabs { BrowserTab, css, open_tab, role, wait }
-import ./driver { is_in_sight, matches, paste_counts, rows, text_of }
+import ./driver { is_in_sight, matches, part_in_sight, paste_counts, rename, rows, text_of }
 
 with test_tabs
 
@@ -39,4 +39,93 @@ test "a refusal is in sight after Enter on a phone" {
   tab.paste("Counts", "A3,Z9")
   tab.press_in("Match name", "enter")
   expect is_in_sight(tab, css("dialog [role=alert]")) and matches(tab) == ["Home 56 actions"]
+}
+
+// From a phone on its side to a desktop.
+const windows: List<(Int, Int)> = [
+  (568, 260), (844, 390), (320, 568), (390, 740), (1366, 650), (1440, 790), (1920, 1080),
+]
+
+// A sheet that gives each of Rovers' matches this many shots.
+fn season_of(size: Int, shots: Int) -> Text {
+  rounds = List.filled_by(size, at => "League round {at + 1} at home,Rovers,shot,90,50\n")
+  "match,team,type,x,y,end_x,end_y\n{rounds.join("").repeat(shots)}"
+}
+
+// A file brings a toast, since it replaces what was in the field, and a typed name brings a list.
+fn give_sheet(tab: BrowserTab, sheet: Str, way: Str) {
+  tab.click("Paste counts")
+  if way == "toast" {
+    tab.add_file("rovers.csv", "text/csv", sheet.bytes)
+    tab.paste("Counts", "A1,A2")
+    tab.type(css("input[type=file]"), "rovers.csv")
+  } else {
+    tab.paste("Counts", sheet)
+  }
+
+  if way == "list" { tab.type("Team name", "Rovers") } else { tab.focus("Team name") }
+}
+
+// A season's warning is taller than some of the windows, so it can only be seen a part at a time.
+test "in any window, nothing is replaced until all of the warning has shown, and then she can go on" {
+  set_time_limit(5m)
+  (size, way) = (each(1, 38), each("enter", "button", "toast", "list"))
+  tab = open_tab("/")
+  paste_counts(tab, season_of(size, 1))
+  for at, (width, height) in windows {
+    tab.resize(width, height)
+    before = matches(tab)
+    give_sheet(tab, season_of(size, at + 2), way)
+    var seen_to = 0.0
+    for _ in 0..30 {
+      // A click scrolls to the button first, and so does this.
+      if way == "button" and seen_to == 0.0 { tab.hover("Use these counts") }
+      wait(100ms)
+      (top, bottom) = part_in_sight(tab, css("#replaced"))
+      if top <= seen_to { seen_to = max(seen_to, bottom) }
+      is_seen = seen_to > tab.bounding_box(css("#replaced")).height - 0.5
+      if way == "button" { tab.click("Use these counts") } else { tab.press("enter") }
+      if tab.count(role(:dialog)) == 0 {
+        expect is_seen
+        break
+      }
+
+      expect matches(tab) == before
+      if tab.is_visible("Put it back") { wait(1s) }
+    }
+
+    expect matches(tab)
+      == List.filled_by(size, i => "League round {i + 1} at home {at + 2} actions")
+  }
+}
+
+test "in any window, each kind of refusal is in sight" {
+  set_time_limit(5m)
+  refused = each("counts", "events", "made-up team", "file", "new name")
+  tab = open_with_home(1280, 800)
+  tab.add_file("rovers.csv", "text/csv", [0xff, 0xfe])
+  for (width, height) in windows {
+    tab.resize(width, height)
+    if refused == "new name" {
+      rename(tab, "team Rovers", "Harbor Wanderers")
+    } else {
+      tab.click("Paste counts")
+      tab.type("Counts", match refused {
+        "counts" => "A3,Z9"
+        "events" => "type,x,y,end_x,end_y\nshot,190,50"
+        else => "A3,B2"
+      })
+
+      if refused == "made-up team" { tab.type("Team name", "Harbor Wanderers") }
+      if refused == "file" {
+        tab.type(css("input[type=file]"), "rovers.csv")
+      } else {
+        tab.press_in("Team name", "enter")
+      }
+    }
+
+    expect is_in_sight(tab, css("dialog [role=alert]"))
+    tab.click("Cancel")
+    wait(1s)
+  }
 }
