@@ -39,6 +39,14 @@ h3 {
 /* A heading or a question may have a long name in it. */
 dialog { overflow-wrap: anywhere }
 
+/* In a short window a refusal's place is below the dialog's edge, so it waits there. */
+dialog [role=alert] {
+  position: sticky;
+  bottom: -1.25rem;
+  background: linear-gradient(rgb(255 80 80 / 0.12) 0 0) var(--popover);
+  box-shadow: 0 0.15rem 0 0.3rem var(--popover);
+}
+
 .better { color: var(--better) }
 .worse { color: var(--threat) }
 

@@ -66,6 +66,13 @@ fn give_sheet(tab: BrowserTab, sheet: Str, way: Str) {
   if way == "list" { tab.type("Team name", "Rovers") } else { tab.focus("Team name") }
 }
 
+// How far down the warning she has been able to read, without missing any.
+fn read_on(tab: BrowserTab, seen_to: F64) -> F64 {
+  wait(50ms)
+  (top, bottom) = part_in_sight(tab, css("#replaced"))
+  if top <= seen_to { max(seen_to, bottom) } else { seen_to }
+}
+
 // A season's warning is taller than some of the windows, so it can only be seen a part at a time.
 test "in any window, nothing is replaced until all of the warning has shown, and then she can go on" {
   set_time_limit(5m)
@@ -76,13 +83,14 @@ test "in any window, nothing is replaced until all of the warning has shown, and
     tab.resize(width, height)
     before = matches(tab)
     give_sheet(tab, season_of(size, at + 2), way)
-    var seen_to = 0.0
+    var seen_to = read_on(tab, 0.0)
     for _ in 0..30 {
-      // A click scrolls to the button first, and so does this.
-      if way == "button" and seen_to == 0.0 { tab.hover("Use these counts") }
-      wait(100ms)
-      (top, bottom) = part_in_sight(tab, css("#replaced"))
-      if top <= seen_to { seen_to = max(seen_to, bottom) }
+      // A click scrolls to the button first.
+      if way == "button" {
+        tab.hover("Use these counts")
+        seen_to = read_on(tab, seen_to)
+      }
+
       is_seen = seen_to > tab.bounding_box(css("#replaced")).height - 0.5
       if way == "button" { tab.click("Use these counts") } else { tab.press("enter") }
       if tab.count(role(:dialog)) == 0 {
@@ -92,6 +100,7 @@ test "in any window, nothing is replaced until all of the warning has shown, and
 
       expect matches(tab) == before
       if tab.is_visible("Put it back") { wait(1s) }
+      seen_to = read_on(tab, seen_to)
     }
 
     expect matches(tab)
@@ -104,28 +113,30 @@ test "in any window, each kind of refusal is in sight" {
   refused = each("counts", "events", "made-up team", "file", "new name")
   tab = open_with_home(1280, 800)
   tab.add_file("rovers.csv", "text/csv", [0xff, 0xfe])
+  if refused == "new name" {
+    rename(tab, "team Rovers", "Harbor Wanderers")
+  } else {
+    tab.click("Paste counts")
+    tab.paste("Counts", match refused {
+      "counts" => "A3,Z9"
+      "events" => "type,x,y,end_x,end_y\nshot,190,50"
+      else => "A3,B2"
+    })
+
+    if refused == "made-up team" { tab.type("Team name", "Harbor Wanderers") }
+  }
+
   for (width, height) in windows {
     tab.resize(width, height)
-    if refused == "new name" {
-      rename(tab, "team Rovers", "Harbor Wanderers")
-    } else {
-      tab.click("Paste counts")
-      tab.type("Counts", match refused {
-        "counts" => "A3,Z9"
-        "events" => "type,x,y,end_x,end_y\nshot,190,50"
-        else => "A3,B2"
-      })
-
-      if refused == "made-up team" { tab.type("Team name", "Harbor Wanderers") }
-      if refused == "file" {
-        tab.type(css("input[type=file]"), "rovers.csv")
-      } else {
-        tab.press_in("Team name", "enter")
-      }
+    tab.hover(css("dialog h2"))
+    match refused {
+      "file" => tab.type(css("input[type=file]"), "rovers.csv")
+      "new name" => tab.press_in("New name", "enter")
+      // She's told of these as soon as they're pasted.
+      "events" => {}
+      else => tab.press_in("Team name", "enter")
     }
 
     expect is_in_sight(tab, css("dialog [role=alert]"))
-    tab.click("Cancel")
-    wait(1s)
   }
 }

@@ -300,6 +300,16 @@ fn name_or_unused(typed: Str, taken: [Text]) -> Text {
   "Match {number}"
 }
 
+// The names of the matches that a sheet would replace, which she has to be warned of.
+pub fn Team.replaced_by(self, arrivals: [Arrival]) -> List<Text> {
+  claim every one in @matches {
+    result.has(one.name)
+      == any arrival in arrivals { is_same_name(one.name, unicode.trim(arrival.name)) }
+  }
+
+  arrivals.filter_map(arrival => @position_of(unicode.trim(arrival.name))).map(at => @matches[at].name)
+}
+
 // Adds a sheet's matches to a team, or to a new one that has this name.
 pub fn with_arrivals(team: Team?, name: Str, arrivals: [Arrival]) -> Team {
   require arrivals.size > 0

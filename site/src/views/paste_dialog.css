@@ -1,7 +1,8 @@
 .paste { --code-min-height: 10rem; --code-max-height: 10rem; width: min(36rem, 100% - 2rem) }
 
-/* A field that takes the focus scrolls clear of the preview's count. */
+/* A field that takes the focus scrolls clear of the preview's count, or of a refusal. */
 .paste { scroll-padding-bottom: 3rem }
+.paste:has([role=alert]) { scroll-padding-bottom: 6.5rem }
 
 .format { font-size: 0.88rem }
 .format p { margin: 0 0 0.5rem }

@@ -1,4 +1,5 @@
 // The dialog that takes an opponent's counts or events, pasted or from a file.
+import browser
 import storage
 import text_search
 import uploads
@@ -7,12 +8,14 @@ import widgets/combobox
 import widgets/dialog
 import widgets/toasts
 import ../rules/count_sheet
+import ../rules/figures
 import ../rules/frame { Frame, Scale, Side }
 import ../rules/sheet { Sheet }
 import ../rules/team { Arrival }
 import ../state/scouting
 import ../state/teams
 import ./sheet_preview { SheetPreview }
+import ./sight
 
 // With a season in the field, the browser takes a second over each key that's typed in the dialog.
 const longest_in_field = 500_000
@@ -45,6 +48,13 @@ action replace_sheet(text: Text) {
   }
 }
 
+fn warning_for(team_name: Str, arrivals: [Arrival]) -> Text? {
+  known = try teams.named(team_name)
+  replaced = known.replaced_by(arrivals)
+  if replaced.is_empty() { return none }
+  "{known.name} already has {figures.listed(replaced)}, which will be replaced."
+}
+
 pub view PasteDialog(on.close) {
   var problem: Text? = none
   live parsed = Sheet.of(@sheet)
@@ -64,6 +74,9 @@ pub view PasteDialog(on.close) {
     :ready(counted) => counted.matches.map(one => Arrival { ..one, name: @match_name })
     :refused(_) => []
   }
+
+  live warning = warning_for(@name, @arrivals)
+  live sighting = sight.sighting("replaced", @warning)
 
   // Half-typed counts aren't a mistake yet, but events that don't fit the pitch are.
   live misfit: Text? = if @parsed is :events(_) and @preview is :refused(mistake) {
@@ -89,19 +102,27 @@ pub view PasteDialog(on.close) {
     if await Files.read_text(file) is some(text) {
       fill(text)
     } else {
-      @problem = "That file isn't UTF-8 text."
+      refuse("That file isn't UTF-8 text.")
     }
   }
 
+  // The reason is just above the buttons, where it's clear of a toast.
+  fn refuse(reason: Text) {
+    @problem = reason
+    Window.scroll_into_view("use-counts")
+  }
+
   fn submit() {
-    if @preview is :refused(mistake) {
-      @problem = mistake.explain()
-      return
+    if @preview is :refused(mistake) { return refuse(mistake.explain()) }
+    if scouting.is_made_up(@name) {
+      return refuse("{@name} is a made-up team. Give yours another name.")
     }
 
-    if scouting.is_made_up(@name) {
-      @problem = "{@name} is a made-up team. Give yours another name."
-      return
+    if @sighting.is_unseen {
+      // Leaving a field puts away its list of teams and a phone's keyboard, which may be in the
+      // way.
+      document.get_element_by_id("use-counts")?.focus(prevent_scroll: true)
+      return @sighting.show_more()
     }
 
     teams.add(@name, @arrivals)
@@ -161,6 +182,7 @@ pub view PasteDialog(on.close) {
         <SheetPreview
           team_name={@name}
           arrivals={@arrivals}
+          warning={@warning}
           skipped={if @parsed is :events(_) { counted.skipped } else { none }}
         />
       }
@@ -169,7 +191,9 @@ pub view PasteDialog(on.close) {
       }
       <footer>
         <button type="button" on.click={on.close()}>"Cancel"</button>
-        <button class="primary" disabled={teams.is_loading}>"Use these counts"</button>
+        <button id="use-counts" class="primary" disabled={teams.is_loading}>
+          "Use these counts"
+        </button>
       </footer>
     </form>
   </dialog.Dialog>

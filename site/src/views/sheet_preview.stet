@@ -1,7 +1,6 @@
 // The matches that a sheet would add, and those that they'd replace.
 import fields
 import extra/data_table
-import ../rules/figures
 import ../rules/team { Arrival }
 import ../state/teams
 
@@ -21,9 +20,8 @@ fn rows_of(names: [Text], arrivals: [Arrival]) -> List<Row> {
   })
 }
 
-pub view SheetPreview(team_name: Str, arrivals: List<Arrival>, skipped: Int?) {
-  live known = teams.named(team_name)
-  live names = team.names_for(@known, arrivals)
+pub view SheetPreview(team_name: Str, arrivals: List<Arrival>, warning: Text?, skipped: Int?) {
+  live names = team.names_for(teams.named(team_name), arrivals)
   live rows = rows_of(@names, arrivals)
   live columns = [
     data_table.column("name", "Match", sortable: false, width: 56, cell_class: "wrap"),
@@ -34,14 +32,8 @@ pub view SheetPreview(team_name: Str, arrivals: List<Arrival>, skipped: Int?) {
   live table = data_table.table(@rows, row => row.name, @columns, is_paged: false)
 
   <p id="match-count" role="status">{arrivals.size.with_noun("match", "matches")}</p>
-  if @known is some(scouted) {
-    replaced = @names.filter_map(name => scouted.position_of(name))
-    if not replaced.is_empty() {
-      listed = figures.listed(replaced.map(at => scouted.matches[at].name))
-      <p id="replaced" class="alert warning" role="status">
-        "{scouted.name} already has {listed}, which will be replaced."
-      </p>
-    }
+  if warning is some(words) {
+    <p id="replaced" class="alert warning" role="status">{words}</p>
   }
   <div id="preview">
     <data_table.Table table={@table} label="Matches in the sheet" cards={false}/>

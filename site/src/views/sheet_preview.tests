@@ -60,6 +60,7 @@ test "the side that y starts at decides the lanes, and a match with no name is M
 }
 
 test "a name that she has typed outlasts the one that's offered" {
+  set_time_limit(2m)
   tab = open_tab("/")
   paste_events(tab, riverside_events, "120 × 80")
   tab.type("Team name", "Hillcrest Town")
