@@ -86,3 +86,39 @@ test "a sheet of 8 matches says so without scrolling, and that hides no field th
   expect tab.is_focused("Team name")
   expect field.y + field.height <= tab.bounding_box(css("#match-count")).y
 }
+
+test "passes that are marked as completed in other words aren't turnovers" {
+  set_time_limit(2m)
+  passes = ["Completed", "SUCCESSFUL", "NA", "Out", "out", "Unsuccessful"].map(
+    outcome => "pass,5,50,90,50,{outcome}\n"
+  )
+  tab = open_tab("/")
+  tab.click("Paste counts")
+  tab.paste("Counts", "type,x,y,end_x,end_y,outcome\n{passes.join("")}shot,90,50")
+  expect previewed(tab) == ["Match 1 3 1 3"]
+  expect tab.texts(css("#preview .reading")) == [
+    "Passes with these outcomes are taken as turnovers: “Out” (2) and “Unsuccessful” (1).",
+    "There's no team column, so every row is taken as one team's.",
+  ]
+}
+
+test "the preview says what it did for want of an outcome column and a team column" {
+  set_time_limit(2m)
+  sheet =
+    rows("team_name,type,x,y,end_x,end_y,pass_outcome A,pass,5,50,90,50,Incomplete B,shot,90,50,,,")
+  tab = open_tab("/")
+  tab.click("Paste counts")
+  tab.paste("Counts", sheet)
+  expect previewed(tab) == ["Match 1 1 1 0"]
+  expect tab.texts(css("#preview .reading")) == [
+    "There's no outcome column, so every pass is taken as completed.",
+    "There's no team column, so every row is taken as one team's.",
+  ]
+
+  // With both columns, the turnovers that it names are those of the team that's picked.
+  tab.type("Counts", sheet.replace("team_name", "team").replace("pass_outcome", "outcome"))
+  expect tab.texts(css("#preview .reading"))
+    == ["Passes with these outcomes are taken as turnovers: “Incomplete” (1)."]
+  tab.type("Team in the sheet", "B")
+  expect previewed(tab) == ["Match 1 0 1 0"] and tab.count(css("#preview .reading")) == 0
+}
