@@ -72,7 +72,23 @@ test "counts aren't events, and events need their five columns and an action" {
 type Word = pass | carry | shot | goal | lost | duel
 type Spot = Int where 0 <= it <= 100
 
-data Drawn { is_ours: Bool, is_home: Bool, word: Word, is_out: Bool, at: (Spot, Spot, Spot, Spot) }
+// The second line's look like the first's, but aren't completed.
+const outcomes: List<Text> = [
+  "", "na", "complete", "completed", "success", "successful", "true", "1",
+  "out", "n/a", "incomplete", "not completed", "unsuccessful", "false", "0", "1.0",
+]
+
+type Outcome = Int where 0 <= it < outcomes.size
+
+data Drawn {
+  is_ours: Bool,
+  is_home: Bool,
+  word: Word,
+  outcome: Outcome,
+  at: (Spot, Spot, Spot, Spot),
+}
+
+fn Drawn.is_turned_over(self) -> Bool { @word == :pass and @outcome >= 8 }
 
 fn zone_name(x: Int, y: Int) -> Text {
   "{pitch.column_letter(min(x * 8 / 100, 7))}{min(y / 20, 4) + 1}"
@@ -84,7 +100,7 @@ fn plain_rows(drawn: [Drawn]) -> List<Text> {
   for one in drawn {
     (from, to) = (zone_name(one.at.0, one.at.1), zone_name(one.at.2, one.at.3))
     target: Text = match one.word {
-      :pass => if one.is_out { "lost" } else { to }
+      :pass => if one.is_turned_over() { "lost" } else { to }
       :carry if to != from => to
       :shot | :goal => "shot"
       :lost => "lost"
@@ -102,11 +118,15 @@ fn plain_rows(drawn: [Drawn]) -> List<Text> {
 test "two teams' rows of two matches, in any order, count as a plain reading of each does" (
   more: [Drawn],
 ) {
-  drawn =
-    more + [Drawn { is_ours: true, is_home: true, word: :shot, is_out: false, at: (0, 0, 0, 0) }]
+  drawn = more + [Drawn { is_ours: true, is_home: true, word: :shot, outcome: 0, at: (0, 0, 0, 0) }]
   var text = "type,outcome,x,y,end_x,end_y,match,team"
   for i, one in drawn {
-    outcome = if one.is_out { "out" } else { "" }
+    outcome = if i % 3 == 0 {
+      outcomes[one.outcome]
+    } else {
+      " {outcomes[one.outcome].upper_ascii()}"
+    }
+
     names = "{if one.is_home { "Home" } else { "" }},{if one.is_ours { "Us" } else { "Them" }}"
     text.add("\n{one.word.name},{outcome},{one.at.0},{one.at.1},{one.at.2},{one.at.3},")
     text.add(if i % 2 == 0 { names } else { names.upper_ascii() })
