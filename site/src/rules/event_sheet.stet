@@ -12,7 +12,11 @@ import ./team { Arrival }
 
 const needed_columns: List<Text> = ["type", "x", "y", "end_x", "end_y"]
 
-type Kind = pass | carry | shot | loss | other
+const completed: List<Text> = [
+  "", "na", "complete", "completed", "success", "successful", "true", "1",
+]
+
+type Kind = pass | failed_pass(outcome: Text) | carry | shot | loss | other
 
 // `team` and `played_in` are positions in the sheet's lists of names. A point is none if it's
 // missing, or isn't a pair of numbers.
@@ -31,7 +35,13 @@ fn Names.position_of(edit self, cell: Str) -> Int {
 }
 
 // A sheet that's been read, before its team and its pitch are chosen.
-pub type Events { rows: List<Row>, team_names: List<Text>, match_names: List<Text> }
+pub type Events {
+  rows: List<Row>,
+  team_names: List<Text>,
+  match_names: List<Text>,
+  pub readonly has_outcome_column: Bool,
+  pub readonly has_team_column: Bool,
+}
 
 // Returns none if the text doesn't begin with a header of events.
 pub fn parse(text: Str) -> Events? fails Mistake {
@@ -57,13 +67,19 @@ pub fn parse(text: Str) -> Events? fails Mistake {
       line: reader.line,
       team: teams.position_of(cell_in(cells, team_column)),
       played_in: matches.position_of(cell_in(cells, match_column)),
-      kind: kind_of(cell_in(cells, kind).lower_ascii(), cell_in(cells, outcome).lower_ascii()),
+      kind: kind_of(cell_in(cells, kind), cell_in(cells, outcome)),
       from: point_in(cells, start),
       to: point_in(cells, end),
     })
   }
 
-  Events { rows, team_names: teams.spelled, match_names: matches.spelled }
+  Events {
+    rows,
+    team_names: teams.spelled,
+    match_names: matches.spelled,
+    has_outcome_column: outcome is not none,
+    has_team_column: team_column is not none,
+  }
 }
 
 // The header alone says what the separator is, since the rows' notes may be full of another.
@@ -91,12 +107,14 @@ fn point_in(cells: [Text], columns: (Int?, Int?)) -> Point? {
   Point { x: try cell_in(cells, columns.0).to_float(), y: try cell_in(cells, columns.1).to_float() }
 }
 
-table kind_of(word: Str, outcome: Str) -> Kind {
-  "pass"           | "" or "complete" => :pass
-  "pass" or "lost" | _                => :loss
-  "carry"          | _                => :carry
-  "shot" or "goal" | _                => :shot
-  _                | _                => :other
+fn kind_of(word: Str, outcome: Str) -> Kind {
+  match word.lower_ascii() {
+    "pass" => if completed.has(outcome.lower_ascii()) { :pass } else { :failed_pass(outcome) }
+    "lost" => :loss
+    "carry" => :carry
+    "shot" | "goal" => :shot
+    else => :other
+  }
 }
 
 // The teams to pick from, with the one that has the most rows first. In a season's file, that's the
@@ -113,15 +131,19 @@ pub fn Events.teams(self) -> List<Text> {
 
 pub fn Events.names_matches(self) -> Bool { @match_names.any(name => not name.is_empty()) }
 
-// It has just the matches in which the team has an action.
-pub data Counted { matches: List<Arrival>, skipped: Int } where matches.size > 0
+// An outcome that's taken as a turnover, as it's first spelled, and how many passes had it.
+pub data Failure { outcome: Text, passes: Int }
+
+// It has just the matches in which the team has an action. The commonest failure comes first.
+pub data Counted { matches: List<Arrival>, skipped: Int, failures: List<Failure> = [] }
+  where matches.size > 0
 
 data Progress { seen: Counts, has_ball: Bool = false }
 
 // In a sheet that names no teams, the one to pick is blank.
 pub fn Events.count(self, picked: Str, frame: Frame) -> Counted fails Mistake {
   own = @team_names.find_where(name => team.is_same_name(name, picked))
-  var matches = Map<Int, Progress>(), skipped = 0
+  var matches = Map<Int, Progress>(), failures = Map<Text, Failure>(), skipped = 0
   for row in @rows {
     if row.team != own { continue }
     (zone, event) = row.action(frame) else {
@@ -135,12 +157,16 @@ pub fn Events.count(self, picked: Str, frame: Frame) -> Counted fails Mistake {
       and so_far.seen.record(zone, event, 1)
     if not has_room { fail Mistake.too_many(row.line) }
     so_far.has_ball = event is :pass(_)
+    if row.kind is :failed_pass(outcome) {
+      failures.get_or_insert(unicode.name_key(outcome), Failure { outcome, passes: 0 }).passes += 1
+    }
   }
 
   if matches.is_empty() { fail Mistake.no_actions }
   Counted {
     matches: matches.map((at, so_far) => Arrival { name: @match_names[at], seen: so_far.seen }),
     skipped,
+    failures: failures.values().sorted_by(failure => -failure.passes),
   }
 }
 
@@ -149,7 +175,7 @@ fn Row.action(self, frame: Frame) -> (Zone, Event)? fails Mistake {
   if @kind == :other { return none }
   from = @zone_of(@from, "x and y", frame)
   if @kind == :shot { return (from, :shot) }
-  if @kind == :loss { return (from, :loss) }
+  if @kind is :loss | :failed_pass(_) { return (from, :loss) }
   to = @zone_of(@to, "end_x and end_y", frame)
   if @kind == :carry and to == from { return none }
   (from, :pass(to))

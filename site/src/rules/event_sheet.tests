@@ -19,6 +19,7 @@ test "a team's rows are counted into its matches, with any usual separator or li
       arrival("Away", "start,A1,1 A1,H5,1 H5,lost,1"),
     ],
     skipped: 2,
+    failures: [Failure { outcome: "out", passes: 1 }],
   }
 
   expect counted(text, picked: "Riverside") fails Mistake.off_pitch(5, "end_x and end_y", :percent)
@@ -141,6 +142,14 @@ test "two teams' rows of two matches, in any order, count as a plain reading of 
 
   expect found.skipped + found.matches.sum(one => one.seen.actions())
     == drawn.count(one => one.is_ours)
+
+  failed =
+    drawn.filter(one => one.is_ours and one.is_turned_over()).map(one => outcomes[one.outcome])
+  expect found.failures.map(one => (one.outcome.lower_ascii(), one.passes)).sorted()
+    == outcomes
+      .filter(word => failed.has(word))
+      .map(word => (word, failed.count(other => other == word)))
+      .sorted()
 }
 
 test "any text under a header is read or explained" (text: Text) {

@@ -44,7 +44,7 @@ pub view Guide(on.close) {
       "Choose its pitch, and whether y starts at their left or right. They attack toward higher x, and a point on a line belongs to the later column or the higher-numbered lane."
     </p>
     <p>
-      "A pass is completed if its outcome is blank or “complete”, and is otherwise a turnover where it was played from. "
+      "A pass is completed if its outcome is blank, NA, complete, completed, success, successful, true or 1. Any other is a turnover where it was played from, and the preview names those. "
       "A carry into another zone is a pass, a shot or a goal is a shot, “lost” is a turnover, and other rows are skipped. "
       "A possession starts at a match's first counted row, and after each shot or turnover. "
       "If a point that's needed is missing or off the pitch, the whole sheet is refused."

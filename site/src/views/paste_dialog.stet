@@ -14,7 +14,7 @@ import ../rules/sheet { Sheet }
 import ../rules/team { Arrival }
 import ../state/scouting
 import ../state/teams
-import ./sheet_preview { SheetPreview }
+import ./sheet_preview { HowItWasRead, SheetPreview }
 import ./sight
 
 // With a season in the field, the browser takes a second over each key that's typed in the dialog.
@@ -183,8 +183,9 @@ pub view PasteDialog(on.close) {
           team_name={@name}
           arrivals={@arrivals}
           warning={@warning}
-          skipped={if @parsed is :events(_) { counted.skipped } else { none }}
-        />
+        >
+          if @parsed is :events(events) { <HowItWasRead events={events} counted={counted}/> }
+        </SheetPreview>
       }
       if (@problem else @misfit) is some(message) {
         <p class="alert danger" role="alert">{message}</p>

@@ -4,6 +4,7 @@
 #preview { min-width: 0; font-size: 0.88rem }
 #preview > :global(div) { max-height: 13rem }
 #skipped { color: var(--muted-foreground) }
+.reading { max-height: 6rem; margin: 0.3rem 0 0; overflow-y: auto }
 #preview :global(:is(th, td)) { padding-inline: 0.25rem }
 
 /* The spare room goes to the name, and not to the last column. */

@@ -1,6 +1,8 @@
 // The matches that a sheet would add, and those that they'd replace.
 import fields
 import extra/data_table
+import ../rules/event_sheet { Counted, Events }
+import ../rules/figures
 import ../rules/team { Arrival }
 import ../state/teams
 
@@ -20,7 +22,7 @@ fn rows_of(names: [Text], arrivals: [Arrival]) -> List<Row> {
   })
 }
 
-pub view SheetPreview(team_name: Str, arrivals: List<Arrival>, warning: Text?, skipped: Int?) {
+pub view SheetPreview(team_name: Str, arrivals: List<Arrival>, warning: Text?, children: view()) {
   live names = team.names_for(teams.named(team_name), arrivals)
   live rows = rows_of(@names, arrivals)
   live columns = [
@@ -37,8 +39,21 @@ pub view SheetPreview(team_name: Str, arrivals: List<Arrival>, warning: Text?, s
   }
   <div id="preview">
     <data_table.Table table={@table} label="Matches in the sheet" cards={false}/>
-    if skipped is some(count) {
-      <small id="skipped">"{count.with_noun("row was", "rows were")} skipped."</small>
-    }
+    children()
   </div>
+}
+
+// What was made of a sheet of events, where that may not be what she meant.
+pub view HowItWasRead(events: Events, counted: Counted) {
+  <small id="skipped">"{counted.skipped.with_noun("row was", "rows were")} skipped."</small>
+  if not counted.failures.is_empty() {
+    listed = figures.listed(counted.failures.map(one => "“{one.outcome}” ({one.passes})"))
+    <p class="reading">"Passes with these outcomes are taken as turnovers: {listed}."</p>
+  }
+  if not events.has_outcome_column {
+    <p class="reading">"There's no outcome column, so every pass is taken as completed."</p>
+  }
+  if not events.has_team_column {
+    <p class="reading">"There's no team column, so every row is taken as one team's."</p>
+  }
 }
