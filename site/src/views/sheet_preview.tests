@@ -1,5 +1,5 @@
 import test_tabs { BrowserTab, css, open_tab, role }
-import ../driver { matches, opponents, rows, text_of }
+import ../driver { is_in_sight, matches, opponents, paste_counts, rows, text_of }
 import ../rules/fixtures { riverside_events }
 
 with test_tabs
@@ -121,4 +121,51 @@ test "the preview says what it did for want of an outcome column and a team colu
     == ["Passes with these outcomes are taken as turnovers: “Incomplete” (1)."]
   tab.type("Team in the sheet", "B")
   expect previewed(tab) == ["Match 1 0 1 0"] and tab.count(css("#preview .reading")) == 0
+}
+
+test "events that don't fit their header are refused in sight, and change nothing" {
+  set_time_limit(3m)
+  tab = open_tab("/")
+  paste_counts(tab, "A3,B2,5", team: "Rovers", name: "Home")
+  tab.resize(1366, 650)
+  tab.click("Paste counts")
+  for (sheet, said) in [
+    (
+      "type,x,y,end_x,end_y pass,10,5,50,5,90,5,50,5",
+      "Line 2 has 9 cells, but the header has 5. Look for decimal commas, or a comma in a name.",
+    ),
+    (
+      "team,type,x,y,end_x,end_y Rovers,pass,5,50,90,50 ,shot,90,50,,",
+      "Line 3 has no team, though other rows name one.",
+    ),
+    ("team,type,x,y,end_x,end_y Rovers,pass,5,50,90,50 Rovers", "Line 3 ends before its type."),
+    (
+      "match,team,type,x,y,end_x,end_y Home,Rovers,pass,5,50,90,50 Cup,2,Rovers,shot,90,50,,",
+      "Line 3 has 8 cells, but the header has 7. Look for decimal commas, or a comma in a name.",
+    ),
+    (
+      "type,x,y,end_x,end_y pass,5,50,90,50 type,y,x,end_y,end_x pass,50,5,50,90",
+      "Line 3 is a second header, whose columns differ from the first's or are in another order.",
+    ),
+  ] {
+    tab.press_in("Counts", "ctrl+a")
+    tab.paste("Counts", rows(sheet))
+    alert = css("dialog [role=alert]")
+    expect tab.texts(alert) == [said] and is_in_sight(tab, alert)
+    tab.click("Use these counts")
+    expect tab.texts(alert) == [said] and is_in_sight(tab, alert)
+  }
+
+  tab.reload()
+  expect matches(tab) == ["Home 5 actions"] and opponents(tab)[3..] == ["Rovers"]
+}
+
+test "other short rows, and a header that's repeated unchanged, are still read" {
+  set_time_limit(2m)
+  header = "team,type,x,y,end_x,end_y"
+  tab = open_tab("/")
+  paste_counts(tab, rows("{header} ,whistle Rovers,pass,5,50,90,50 {header} Rovers,shot,90,50"))
+  tab.click("Paste counts")
+  tab.click("Fill in from Rovers")
+  expect tab.value("Counts") == rows("from,to,count start,A3,1 A3,H3,1 H3,shot,1 ")
 }
