@@ -1,3 +1,4 @@
+import random
 import ./fixtures { riverside_events }
 
 const yards = Frame { scale: :yards }
@@ -165,4 +166,96 @@ test "the header decides the separator, whatever the rows have in them" {
   separated = each(text, text.replace(",", "\t"), text.replace(";", "|").replace(",", ";"))
   expect counted(separated)
     == Counted { matches: [arrival("", "start,A1,1 A1,shot,1")], skipped: 3 }
+}
+
+const all_columns: List<Text> = ["match", "team", "type", "x", "y", "end_x", "end_y", "note"]
+
+// The names and the note are like columns' names, which doesn't make the row a header.
+fn Drawn.cell(self, column: Str) -> Text {
+  match column {
+    "match" => if @is_home { "Home" } else { "Match" }
+    "team" => if @is_ours { "Us" } else { "X" }
+    "type" => @word.name
+    "x" if @word != :duel => "{@at.0}"
+    "y" if @word != :duel => "{@at.1}"
+    "end_x" if @word is :pass | :carry => "{@at.2}"
+    "end_y" if @word is :pass | :carry => "{@at.3}"
+    "note" if @is_home => "y"
+    else => ""
+  }
+}
+
+// A header with its columns in any order, and the rows under it. Each team has a shot.
+fn grid_of(seed: u8, more: [Drawn]) -> List<List<Text>> {
+  var columns = all_columns, rng = random.new(seed)
+  rng.shuffle(edit columns)
+  shots = [true, false].map(is_ours => Drawn {
+    is_ours,
+    is_home: true,
+    word: :shot,
+    outcome: 0,
+    at: (0, 0, 0, 0),
+  })
+
+  [copy columns] + (more + shots).map(one => columns.map(column => one.cell(column)))
+}
+
+fn written(grid: [List<Text>]) -> Text { grid.map(cells => cells.join(",")).join("\n") }
+
+type Misfit = extra_cell(is_blank: Bool) | cut_short | no_team | swapped | renamed | dropped | added
+
+test "a row that doesn't fit is refused by its line, wherever it is and whichever team it's for" (
+  seed: u8,
+  more: [Drawn],
+  odd: Drawn,
+  misfit: Misfit,
+  places: (u8, u8),
+) {
+  var grid = grid_of(seed, more)
+  header = copy grid[0]
+  (at, column) = (1 + Int(places.0) % grid.size, Int(places.1) % header.size)
+  var cells = if misfit is :extra_cell(_) | :cut_short | :no_team {
+    header.map(name => odd.cell(name))
+  } else {
+    copy header
+  }
+
+  match misfit {
+    :extra_cell(is_blank) => cells.insert(column, if is_blank { "" } else { "5" })
+    :cut_short => cells.truncate(min(column + 1, header.find("type") else panic("it has one")))
+    :no_team => cells[header.find("team") else panic("it has one")] = " "
+    :swapped => cells.swap(column, (column + 1) % header.size)
+    :renamed => cells[column] = "other"
+    :dropped => _ = cells.remove(column)
+    :added => cells.insert(column, "other")
+  }
+
+  // A blank line fits, and a row that isn't counted needs no team.
+  fits = cells.all(cell => cell.is_blank()) or (misfit == :no_team and odd.word == :duel)
+  grid.insert(at, cells)
+  _ = counted(written(grid), picked: each("Us", "X")) catch mistake {
+    expect not fits and mistake.explain().starts_with("Line {at + 1} ")
+    return
+  }
+
+  expect fits
+}
+
+test "blank cells left off the rows' ends, and the header again, change no counts" (
+  seed: u8,
+  more: [Drawn],
+  place: u8,
+) {
+  grid = grid_of(seed, more)
+  var ragged = copy grid
+  for edit cells in ragged {
+    while cells.last() == "" { _ = cells.pop() }
+  }
+
+  // A file that's been joined on may begin with a byte-order mark.
+  var again = grid[0].map(name => "\"{name.upper_ascii()} \"")
+  again[0] = each("", "\u{feff}") + again[0]
+  ragged.insert(1 + Int(place) % grid.size, again)
+  expect parse(written(ragged))?.teams() == parse(written(grid))?.teams()
+  expect counted(written(ragged), picked: "Us") == counted(written(grid), picked: "Us")
 }
