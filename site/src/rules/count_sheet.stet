@@ -20,6 +20,10 @@ pub type Mistake =
   | no_actions
   // Only a sheet of events has these.
   | missing_column(line: Int, name: Text)
+  | extra_cells(line: Int, cells: Int, columns: Int)
+  | no_type(line: Int)
+  | no_team(line: Int)
+  | other_header(line: Int)
   | no_point(line: Int, columns: Text)
   | off_pitch(line: Int, columns: Text, scale: Scale)
 
@@ -71,9 +75,20 @@ pub fn Mistake.explain(self) -> Text {
     :too_many(line) => "Line {line}: that count is too large."
     :no_actions => "There are no passes, shots or turnovers here yet."
     :missing_column(line, name) => "Line {line}: a sheet of events needs a column called {name}."
+    :extra_cells(line, cells, columns) =>
+      "Line {line} has {cells} cells, but the header has {columns}. Look for decimal commas, or a comma in a name."
+    :no_type(line) => "Line {line} ends before its type."
+    :no_team(line) => "Line {line} has no team, though other rows name one."
+    :other_header(line) =>
+      "Line {line} is a second header, whose columns differ from the first's or are in another order."
     :no_point(line, columns) => "Line {line}: {columns} should both be numbers."
     :off_pitch(line, columns, scale) => "Line {line}: {columns} are off a pitch of {scale.label()}."
   }
+}
+
+// Whether it's a row of events that doesn't fit its header.
+pub fn Mistake.is_misfit(self) -> Bool {
+  self is :extra_cells(_, _, _) | :no_type(_) | :no_team(_) | :other_header(_)
 }
 
 fn quoted(cell: Str) -> Text { "“{cell.first_bytes(24)}”" }

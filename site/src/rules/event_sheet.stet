@@ -12,6 +12,9 @@ import ./team { Arrival }
 
 const needed_columns: List<Text> = ["type", "x", "y", "end_x", "end_y"]
 
+// The last three are a sheet of counts'.
+const other_columns: List<Text> = ["outcome", "team", "match", "from", "to", "count"]
+
 const completed: List<Text> = [
   "", "na", "complete", "completed", "success", "successful", "true", "1",
 ]
@@ -46,10 +49,13 @@ pub type Events {
 // Returns none if the text doesn't begin with a header of events.
 pub fn parse(text: Str) -> Events? fails Mistake {
   separator = csv.guess_separator(through_header(text))
-  repaired = csv.repair(text, separator, csv.Leniency { quotes: :allow_bare })
+
+  // Where files have been joined, each may begin with a byte-order mark.
+  joined = text.replace("\n\u{feff}", "\n")
+  repaired = csv.repair(joined, separator, csv.Leniency { quotes: :allow_bare })
   var reader = csv.reader(repaired, separator)
   if not next_row(edit reader) { return none }
-  header = reader.row.map(cell => unicode.trim(cell).lower_ascii())
+  header = column_names(reader.row)
   if needed_columns.first_where(name => not header.has(name)) is some(missing) {
     // A header of counts begins with "from", and may go on with any words.
     if header[0] == "from" or not needed_columns.any(name => header.has(name)) { return none }
@@ -61,16 +67,32 @@ pub fn parse(text: Str) -> Events? fails Mistake {
   start = (header.find("x"), header.find("y"))
   end = (header.find("end_x"), header.find("end_y"))
   var rows = List<Row>(), teams = Names {}, matches = Names {}
-  while next_row(edit reader) {
-    cells = reader.row
+  while next_row(edit reader, width: header.size) {
+    line = reader.line
+    var cells = reader.row[..]
+    is_header = point_in(cells, start) is none and is_a_header(cells, header)
+    if is_header and not are_same_columns(column_names(cells), header) {
+      fail Mistake.other_header(line)
+    }
+
+    if cells.size > header.size { fail Mistake.extra_cells(line, cells.size, header.size) }
+    if kind is some(at) and cells.size <= at { fail Mistake.no_type(line) }
+
+    // The header again is skipped like any row that isn't counted, and names no team or match.
+    if is_header { cells = [] }
     rows.push(Row {
-      line: reader.line,
+      line,
       team: teams.position_of(cell_in(cells, team_column)),
       played_in: matches.position_of(cell_in(cells, match_column)),
       kind: kind_of(cell_in(cells, kind), cell_in(cells, outcome)),
       from: point_in(cells, start),
       to: point_in(cells, end),
     })
+  }
+
+  if teams.spelled.any(name => not name.is_empty()) {
+    nameless = rows.first_where(row => row.kind != :other and teams.spelled[row.team].is_empty())
+    if nameless is some(row) { fail Mistake.no_team(row.line) }
   }
 
   Events {
@@ -89,10 +111,34 @@ fn through_header(text: Str) -> Str {
   text.first_bytes(start + length)
 }
 
-// A row of empty cells is a spreadsheet's blank line.
-fn next_row(edit reader: csv.Reader) -> Bool fails Mistake {
+fn column_names(cells: [Text]) -> List<Text> { cells.map(cell => unicode.trim(cell).lower_ascii()) }
+
+fn are_same_columns(a: [Text], b: [Text]) -> Bool {
+  every at in 0..max(a.size, b.size) { cell_in(a, at) == cell_in(b, at) }
+}
+
+// A row is taken for a header if it has the names of two columns. An "x" or a "y" may well be a
+// team or a note, so those count only where the first header has a point.
+fn is_a_header(cells: [Text], first: [Text]) -> Bool {
+  var found = Set<Text>()
+  for at, name in column_names(cells) {
+    is_column = match name {
+      "x" | "y" => cell_in(first, at) is "x" | "y" | "end_x" | "end_y"
+      else => needed_columns.has(name) or other_columns.has(name)
+    }
+
+    if is_column { found.add(name) }
+  }
+
+  found.size >= 2
+}
+
+// A row of empty cells is a spreadsheet's blank line, unless it's wider than the sheet.
+fn next_row(edit reader: csv.Reader, width: Int = Int.max_value()) -> Bool fails Mistake {
   while (reader.next() catch e { fail Mistake.not_csv(e.line) }) {
-    if reader.row.any(cell => not unicode.trim(cell).is_empty()) { return true }
+    if reader.row.size > width or reader.row.any(cell => not unicode.trim(cell).is_empty()) {
+      return true
+    }
   }
 
   false

@@ -259,3 +259,12 @@ test "blank cells left off the rows' ends, and the header again, change no count
   expect parse(written(ragged))?.teams() == parse(written(grid))?.teams()
   expect counted(written(ragged), picked: "Us") == counted(written(grid), picked: "Us")
 }
+
+test "a blank row may be short but not too wide, and a header may have other names altogether" {
+  sheet = "team,type,x,y,end_x,end_y\n,shot,1,1\n"
+  expect counted("{sheet} \n,,,,,\n{sheet}").matches == counted(sheet + ",shot,1,1").matches
+  expect parse("{sheet},,,,,,") fails Mistake.extra_cells(3, 7, 6)
+  for header in ["side,event,y,x,to_y,to_x", "from,to,count"] {
+    expect parse(sheet + header) fails Mistake.other_header(3)
+  }
+}

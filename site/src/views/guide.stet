@@ -47,7 +47,8 @@ pub view Guide(on.close) {
       "A pass is completed if its outcome is blank, NA, complete, completed, success, successful, true or 1. Any other is a turnover where it was played from, and the preview names those. "
       "A carry into another zone is a pass, a shot or a goal is a shot, “lost” is a turnover, and other rows are skipped. "
       "A possession starts at a match's first counted row, and after each shot or turnover. "
-      "If a point that's needed is missing or off the pitch, the whole sheet is refused."
+      "If a point that's needed is missing or off the pitch, the whole sheet is refused. "
+      "So it is if any row has more cells than the header, ends before its type, is an action with no team when other rows name one, or is a second header that differs from the first."
     </p>
     <h3>"Match by match"</h3>
     <p>

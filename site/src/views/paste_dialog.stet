@@ -78,8 +78,8 @@ pub view PasteDialog(on.close) {
   live warning = warning_for(@name, @arrivals)
   live sighting = sight.sighting("replaced", @warning)
 
-  // Half-typed counts aren't a mistake yet, but events that don't fit the pitch are.
-  live misfit: Text? = if @parsed is :events(_) and @preview is :refused(mistake) {
+  // Half-typed counts aren't a mistake yet, but events that don't fit their header or the pitch are.
+  live misfit: Text? = if @preview is :refused(mistake) and (@parsed is :events(_) or mistake.is_misfit()) {
     mistake.explain()
   } else {
     none
