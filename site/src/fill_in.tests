@@ -34,3 +34,55 @@ test "filled-in counts make a team of their own, unless she types the team's nam
   expect matches(tab) == ["Home 38 actions"]
   expect opponents(tab)[3..] == ["Eastfield", "Eastfield copy"]
 }
+
+fn reopen(tab: BrowserTab) {
+  tab.reload()
+  tab.click("Paste counts")
+}
+
+// Each of these leaves Eastfield's counts in the field, with the dialog open.
+fn go_on(tab: BrowserTab, step: Str) {
+  match step {
+    "edit" => tab.paste("Counts", "C3,D2,7\n")
+    "cut and paste" => {
+      counts = tab.value("Counts")
+      tab.press_in("Counts", "ctrl+a")
+      tab.press("backspace")
+      tab.paste("Counts", counts.replace(",", "\t"))
+    }
+    "reload" => reopen(tab)
+    "face another" => {
+      tab.click("Cancel")
+      tab.type("Opponent", "Northgate Athletic")
+      tab.click("Paste counts")
+    }
+    "put back" => {
+      tab.add_file("rovers.csv", "text/csv", "A3,B2,30".bytes)
+      tab.type(css("input[type=file]"), "rovers.csv")
+      tab.click("Put it back")
+    }
+    "name taken" => {
+      other = open_tab("/")
+      paste_counts(other, "A3,B2,5", team: tab.value("Team name").upper_ascii())
+      other.close()
+    }
+    else => panic("there's no such step")
+  }
+}
+
+const steps: List<Text> = [
+  "edit", "cut and paste", "reload", "face another", "put back", "name taken",
+]
+
+test "whatever she does before she uses them, filled-in counts join no team that's already there" {
+  set_time_limit(3m)
+  first = each(0..steps.size)
+  tab = fill_in_from_eastfield()
+  for at in first..first + 3 { go_on(tab, steps[at % steps.size]) }
+  known = opponents(tab)
+  tab.click("Use these counts")
+  expect opponents(tab).size == known.size + 1 and not known.has(text_of(tab, "#opponent h2"))
+  expect matches(tab).size == 1
+  tab.type("Opponent", "Eastfield")
+  expect matches(tab) == ["Home 36 actions"]
+}
