@@ -1,5 +1,5 @@
 // "Fill in from" one of her own teams mustn't count that team twice.
-import test_tabs { BrowserTab, css, open_tab, wait }
+import test_tabs { BrowserTab, css, open_blank_tab, open_tab }
 import ./driver { eastfield_home, matches, opponents, paste_counts, text_of }
 
 with test_tabs
@@ -85,4 +85,32 @@ test "whatever she does before she uses them, filled-in counts join no team that
   expect matches(tab).size == 1
   tab.type("Opponent", "Eastfield")
   expect matches(tab) == ["Home 36 actions"]
+}
+
+test "other counts go to the team on the board again, once the filled-in ones have gone" {
+  set_time_limit(2m)
+  tab = fill_in_from_eastfield()
+  expect tab.value("Team name") == "Eastfield copy"
+  match each("file", "emptied", "events") {
+    "file" => {
+      tab.add_file("away.csv", "text/csv", "A3,B2,30".bytes)
+      tab.type(css("input[type=file]"), "away.csv")
+    }
+    "emptied" => {
+      tab.type("Counts", "")
+      tab.click("Cancel")
+      tab.click("Paste counts")
+    }
+    else => tab.type("Counts", "type,x,y,end_x,end_y\nshot,90,50")
+  }
+
+  expect tab.value("Team name") == "Eastfield"
+}
+
+test "counts that an earlier version left in the dialog are still there" {
+  tab = open_blank_tab()
+  tab.store(:session, "draft of counts", `"A3,B2,30"`)
+  tab.visit("/")
+  tab.click("Paste counts")
+  expect tab.value("Counts") == "A3,B2,30"
 }

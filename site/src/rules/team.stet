@@ -300,6 +300,19 @@ fn name_or_unused(typed: Str, taken: [Text]) -> Text {
   "Match {number}"
 }
 
+// The first of "Rovers copy", "Rovers copy 2" and so on that none of her teams has.
+pub fn name_for_copy(name: Str, teams: [Team]) -> Text {
+  claim every other in teams { not is_same_name(other.name, result) }
+
+  var offered = "{name} copy", number = 1
+  while teams.any(other => is_same_name(other.name, offered)) {
+    number += 1
+    offered = "{name} copy {number}"
+  }
+
+  offered
+}
+
 // The names of the matches that a sheet would replace, which she has to be warned of.
 pub fn Team.replaced_by(self, arrivals: [Arrival]) -> List<Text> {
   claim every one in @matches {

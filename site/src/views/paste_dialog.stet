@@ -8,6 +8,7 @@ import widgets/combobox
 import widgets/dialog
 import widgets/toasts
 import ../rules/count_sheet
+import ../rules/draft { Draft }
 import ../rules/figures
 import ../rules/frame { Frame, Scale, Side }
 import ../rules/sheet { Sheet }
@@ -21,10 +22,16 @@ import ./sight
 const longest_in_field = 500_000
 
 // A copy of the sheet, for after a reload, if there's room. Each tab has its own.
-live draft = storage.slot("draft of counts", "", area: :session, shows_notice: false)
+live saved = storage.slot(
+  "draft of counts",
+  Draft {},
+  from_text: draft.from_saved,
+  area: :session,
+  shows_notice: false,
+)
 
 // These outlast the dialog, so that closing it by mistake loses nothing.
-var sheet = @draft.value
+var sheet = @saved.value
 var typed_name: Text? = none
 var match_name = ""
 var picked_team = ""
@@ -33,16 +40,16 @@ var frame = Frame {}
 task keep_draft {
   restart on @sheet
 
-  @draft.set(@sheet)
+  @saved.set(@sheet)
 }
 
 // The field's own Undo doesn't cover text that the page writes, so a toast offers it back.
-action replace_sheet(text: Text) {
+action replace_sheet(later: Draft) {
   overlap if running
 
   earlier = copy @sheet
-  @sheet = text
-  if earlier.is_blank() or earlier == text { return }
+  @sheet = later
+  if earlier.text.is_blank() or earlier.text == later.text { return }
   if await toasts.show_with_button("Replaced what was in the field.", "Put it back") {
     @sheet = earlier
   }
@@ -57,7 +64,7 @@ fn warning_for(team_name: Str, arrivals: [Arrival]) -> Text? {
 
 pub view PasteDialog(on.close) {
   var problem: Text? = none
-  live parsed = Sheet.of(@sheet)
+  live parsed = Sheet.of(@sheet.text)
   live team_names: List<Text> = if @parsed is :events(events) { events.teams() } else { [] }
   live picked: Text? = if @team_names.has(@picked_team) {
     @picked_team
@@ -67,7 +74,16 @@ pub view PasteDialog(on.close) {
 
   live names_matches = @parsed is :events(events) and events.names_matches()
   live preview = @parsed.preview(@picked else "", @frame)
-  live shown_name: Text = @typed_name else @picked else scouting.scouted?.name else ""
+
+  // Counts that came from her team would be counted twice if they were added to it.
+  live copy_name: Text? = if @parsed is :events(_) {
+    none
+  } else {
+    @sheet.copy_of.map(source => team.name_for_copy(source, teams.all))
+  }
+
+  live shown_name: Text =
+    @typed_name else @picked else @copy_name else scouting.scouted?.name else ""
   live name = scouting.team_name(@shown_name)
   live arrivals: List<Arrival> = match @preview {
     :ready(counted) if @names_matches => counted.matches
@@ -78,8 +94,10 @@ pub view PasteDialog(on.close) {
   live warning = warning_for(@name, @arrivals)
   live sighting = sight.sighting("replaced", @warning)
 
-  // Half-typed counts aren't a mistake yet, but events that don't fit their header or the pitch are.
-  live misfit: Text? = if @preview is :refused(mistake) and (@parsed is :events(_) or mistake.is_misfit()) {
+  // Half-typed counts aren't a mistake yet, but events that don't fit their header or the pitch
+  // are.
+  live misfit: Text? = if @preview is :refused(mistake)
+      and (@parsed is :events(_) or mistake.is_misfit()) {
     mistake.explain()
   } else {
     none
@@ -91,9 +109,14 @@ pub view PasteDialog(on.close) {
     @problem = none
   }
 
-  fn fill(text: Str) {
+  // An emptied field is still a copy until the dialog is opened again, since she may paste it back.
+  task forget_source {
+    if @sheet.text.is_blank() { @sheet.copy_of = none }
+  }
+
+  fn fill(text: Str, copy_of: Text? = none) {
     @problem = none
-    replace_sheet(text)
+    replace_sheet(Draft { text, copy_of })
   }
 
   action read_file(file: File) {
@@ -125,11 +148,13 @@ pub view PasteDialog(on.close) {
       return @sighting.show_more()
     }
 
-    teams.add(@name, @arrivals)
-    scouting.face_scouted(@name)
+    // The name that's offered for a copy changes as soon as it's in use.
+    chosen = copy @name
+    teams.add(chosen, @arrivals)
+    scouting.face_scouted(chosen)
 
     // Otherwise the next match's rows would be pasted after these, and would replace this one.
-    (@sheet, @typed_name, @match_name) = ("", none, "")
+    (@sheet, @typed_name, @match_name) = (Draft {}, none, "")
     on.close()
   }
 
@@ -141,7 +166,7 @@ pub view PasteDialog(on.close) {
     <form on.submit={submit()}>
       <h2>"Paste an opponent's counts or events"</h2>
       <Format/>
-      if @sheet.size > longest_in_field {
+      if @sheet.text.size > longest_in_field {
         <div id="long-sheet" class="alert row">
           "This sheet is too long to show here."
           <button type="button" class="small" on.click={fill("")}>"Remove it"</button>
@@ -153,7 +178,7 @@ pub view PasteDialog(on.close) {
           on.keydown.escape.prevent={}
           autofocus
           placeholder="from,to,count"
-          value={edit @sheet}
+          value={edit @sheet.text}
         />
       }
       <div class="row">
@@ -165,7 +190,11 @@ pub view PasteDialog(on.close) {
         >
           "Open a file"
         </uploads.FileButton>
-        <button type="button" class="small" on.click={fill(count_sheet.write(scouting.seen))}>
+        <button
+          type="button"
+          class="small"
+          on.click={fill(count_sheet.write(scouting.seen), copy_of: scouting.scouted?.name)}
+        >
           "Fill in from {scouting.title}"
         </button>
       </div>
@@ -179,11 +208,7 @@ pub view PasteDialog(on.close) {
         }
       </div>
       if @preview is :ready(counted) {
-        <SheetPreview
-          team_name={@name}
-          arrivals={@arrivals}
-          warning={@warning}
-        >
+        <SheetPreview team_name={@name} arrivals={@arrivals} warning={@warning}>
           if @parsed is :events(events) { <HowItWasRead events={events} counted={counted}/> }
         </SheetPreview>
       }
