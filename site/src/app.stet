@@ -13,6 +13,7 @@ import ./views/opponent_panel { OpponentPanel }
 import ./views/plan_table { PlanTable }
 import ./views/housekeeping { RenameDialog }
 import ./views/route_summary { RouteSummary }
+import ./views/shield { Shield }
 import ./views/toolbar { Toolbar }
 import ./views/verdict { Verdict }
 import ./views/zone_card { ZoneCard }
@@ -40,6 +41,7 @@ view Page() {
     </main>
     <RenameDialog/>
     <dialog.ConfirmDialog/>
+    <Shield/>
     <toasts.ToastList/>
     <tooltips.Tooltips/>
   </div>
