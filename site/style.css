@@ -40,7 +40,7 @@ h3 {
 dialog { overflow-wrap: anywhere }
 
 /* In a short window a refusal's place is below the dialog's edge, so it waits there. */
-dialog [role=alert] {
+dialog .alert.danger {
   position: sticky;
   bottom: -1.25rem;
   background: linear-gradient(rgb(255 80 80 / 0.12) 0 0) var(--popover);

@@ -33,6 +33,24 @@ test "Enter shows a warning that's out of sight, and only then replaces the matc
   expect matches(tab) == ["Home 1 action"]
 }
 
+test "a warning has to be seen again once another tab has added to what it names" {
+  set_time_limit(2m)
+  tab = open_with_home(1366, 650)
+  tab.click("Paste counts")
+  tab.paste("Counts", rows("match,type,x,y,end_x,end_y Home,shot,90,50 Away,shot,90,50"))
+  tab.press_in("Team name", "enter")
+  wait(1s)
+  expect is_in_sight(tab, css("#replaced"))
+  tab.hover(css("dialog h2"))
+  paste_counts(open_tab("/"), "A3,B2,5", name: "Away")
+  wait(1s)
+  tab.press("enter")
+  expect matches(tab) == ["Home 56 actions", "Away 5 actions"]
+  expect text_of(tab, "#replaced") == "Rovers already has Home and Away, which will be replaced."
+  tab.click("Use these counts")
+  expect matches(tab) == ["Home 1 action", "Away 1 action"]
+}
+
 test "a refusal is in sight after Enter on a phone" {
   tab = open_with_home(390, 740)
   tab.click("Paste counts")

@@ -2,7 +2,7 @@
 
 /* A field that takes the focus scrolls clear of the preview's count, or of a refusal. */
 .paste { scroll-padding-bottom: 3rem }
-.paste:has([role=alert]) { scroll-padding-bottom: 6.5rem }
+.paste:has(.alert.danger) { scroll-padding-bottom: 6.5rem }
 
 .format { font-size: 0.88rem }
 .format p { margin: 0 0 0.5rem }

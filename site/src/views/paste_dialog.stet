@@ -94,8 +94,7 @@ pub view PasteDialog(on.close) {
   live warning = warning_for(@name, @arrivals)
   live sighting = sight.sighting("replaced", @warning)
 
-  // Half-typed counts aren't a mistake yet, but events that don't fit their header or the pitch
-  // are.
+  // Half-typed counts aren't a mistake yet, but events that don't fit the header or pitch are.
   live misfit: Text? = if @preview is :refused(mistake)
       and (@parsed is :events(_) or mistake.is_misfit()) {
     mistake.explain()
@@ -142,8 +141,7 @@ pub view PasteDialog(on.close) {
     }
 
     if @sighting.is_unseen {
-      // Leaving a field puts away its list of teams and a phone's keyboard, which may be in the
-      // way.
+      // Leaving a field puts away the list of teams and a phone's keyboard, which may cover it.
       document.get_element_by_id("use-counts")?.focus(prevent_scroll: true)
       return @sighting.show_more()
     }
