@@ -1,5 +1,7 @@
 # Reviews
 
+The ticket "Five faults in pasting a match" settled both reviews below. The first one's two bugs and its questions 1 to 3 were mended. The rest stays as it is, and README.md has the limits.
+
 ## 2027-01-09, of 8f9594e
 
 Tried on the built page, in Chromium, at widths from 320 to 1,920 pixels:
