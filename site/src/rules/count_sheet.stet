@@ -75,12 +75,10 @@ pub fn Mistake.explain(self) -> Text {
     :too_many(line) => "Line {line}: that count is too large."
     :no_actions => "There are no passes, shots or turnovers here yet."
     :missing_column(line, name) => "Line {line}: a sheet of events needs a column called {name}."
-    :extra_cells(line, cells, columns) =>
-      "Line {line} has {cells} cells, but the header has {columns}. Look for decimal commas, or a comma in a name."
+    :extra_cells(line, cells, columns) => "Line {line} has {cells} cells, but the header has {columns}. Look for decimal commas, or a comma in a name."
     :no_type(line) => "Line {line} ends before its type."
     :no_team(line) => "Line {line} has no team, though other rows name one."
-    :other_header(line) =>
-      "Line {line} is a second header, whose columns differ from the first's or are in another order."
+    :other_header(line) => "Line {line} is a second header, whose columns differ from the first's or are in another order."
     :no_point(line, columns) => "Line {line}: {columns} should both be numbers."
     :off_pitch(line, columns, scale) => "Line {line}: {columns} are off a pitch of {scale.label()}."
   }

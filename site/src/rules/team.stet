@@ -320,7 +320,9 @@ pub fn Team.replaced_by(self, arrivals: [Arrival]) -> List<Text> {
       == any arrival in arrivals { is_same_name(one.name, unicode.trim(arrival.name)) }
   }
 
-  arrivals.filter_map(arrival => @position_of(unicode.trim(arrival.name))).map(at => @matches[at].name)
+  arrivals
+    .filter_map(arrival => @position_of(unicode.trim(arrival.name)))
+    .map(at => @matches[at].name)
 }
 
 // Adds a sheet's matches to a team, or to a new one that has this name.

@@ -47,7 +47,8 @@ pub view SheetPreview(team_name: Str, arrivals: List<Arrival>, warning: Text?, c
 pub view HowItWasRead(events: Events, counted: Counted) {
   <small id="skipped">"{counted.skipped.with_noun("row was", "rows were")} skipped."</small>
   if not counted.failures.is_empty() {
-    listed = figures.listed(counted.failures.map(one => "“{one.outcome}” ({one.passes.with_commas()})"))
+    listed =
+      figures.listed(counted.failures.map(one => "“{one.outcome}” ({one.passes.with_commas()})"))
     <p class="reading">"Passes with these outcomes are taken as turnovers: {listed}."</p>
   }
   if not events.has_outcome_column {
