@@ -106,6 +106,10 @@ test "teams with long names, their events and their dialogs fit a phone" {
     tab.type("Pitch size", "120 × 80")
     expect not tab.overflows_horizontally(role(:dialog))
     expect not tab.overflows_horizontally(css("#preview > div"))
+
+    // The second time replaces the matches, so the warning has to show as she scrolls down.
+    tab.hover("Use these counts")
+    wait(100ms)
     tab.click("Use these counts")
   }
 
