@@ -114,3 +114,16 @@ test "counts that an earlier version left in the dialog are still there" {
   tab.click("Paste counts")
   expect tab.value("Counts") == "A3,B2,30"
 }
+
+test "a team's name that was typed before Fill in is kept" {
+  set_time_limit(2m)
+  tab = open_tab("/")
+  paste_counts(tab, "A3,B2,5", team: "Rovers", name: "Home")
+  tab.click("Paste counts")
+  tab.type("Team name", "City")
+  tab.click("Fill in from Rovers")
+  expect tab.value("Team name") == "City"
+  tab.click("Use these counts")
+  expect text_of(tab, "#opponent h2") == "City" and matches(tab) == ["Match 1 5 actions"]
+  expect opponents(tab)[3..] == ["City", "Rovers"]
+}

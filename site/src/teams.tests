@@ -175,3 +175,30 @@ test "whatever is done to one match, the others' saved counts stay as they were"
   expect keys.map(name => tab.stored_file("matches/{name}")) == before
   expect matches(tab) == ["Home 36 actions", "Away 1 action"]
 }
+
+test "a team can have the word that a made-up one is saved as for its name" {
+  set_time_limit(2m)
+  tab = open_tab("/")
+  paste_counts(tab, "A3,B2,5", team: "wingers")
+  tab.type("Opponent", "Harbor Wanderers")
+  expect faced(tab) == "Harbor Wanderers: 3,413"
+  tab.type("Opponent", "own:wingers")
+  tab.reload()
+  expect faced(tab) == "wingers: 5"
+  rename(tab, "team wingers", "")
+  expect faced(tab) == "Pasted opponent: 5"
+}
+
+test "a deletion says what else will go" {
+  set_time_limit(2m)
+  tab = open_tab("/")
+  paste_counts(tab, "A3,B2,5")
+  for (button, detail) in [
+    ("match Match 1", "It's the last match, so Pasted opponent will go too. This can't be undone."),
+    ("team Pasted opponent", "Its 1 match will go too. This can't be undone."),
+  ] {
+    tab.click("Delete {button}")
+    expect tab.is_visible(detail)
+    tab.click("Cancel")
+  }
+}

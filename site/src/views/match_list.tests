@@ -1,5 +1,5 @@
 import test_tabs { BrowserTab, css, open_tab, role, wait }
-import ../driver { add_eastfield, matches, open_cleared, paint, paste_counts, text_of, tick }
+import ../driver { add_eastfield, matches, open_cleared, paint, paste_counts, rows, text_of, tick }
 
 with test_tabs
 
@@ -61,4 +61,19 @@ test "a tick is a change of opponent, which stops the assistant" {
   tick(tab, "Away")
   wait(3s)
   expect text_of(tab, "#plans tbody tr > :nth-child(2)").starts_with("1 of 24")
+}
+
+test "one shot in any ticked match ends the typical rate of shots" {
+  set_time_limit(2m)
+  passes = "A3,C1,360 C1,F1,300 F1,H3,200 H3,G3,100"
+  losses = "A3,lost,40 C1,lost,60 F1,lost,100 H3,lost,80"
+  tab = open_tab("/")
+  paste_counts(tab, rows("{passes} {losses}"), team: "Rovers", name: "One")
+  expect tab.texts(css("#outcome dd"))[0] == "2.95 → 2.35"
+  paste_counts(tab, "H3,goal,1", name: "Two")
+  expect tab.texts(css("#outcome dd"))[0] == "0.75 → 0.59"
+  expect tab.texts(css(".shortfall")) == [
+    "One has no shots, so the rate of shots will be too low.",
+    "Two has no turnovers, so the rate of turnovers will be too low.",
+  ]
 }

@@ -1,5 +1,5 @@
 import test_tabs { BrowserTab, css, open_tab, role }
-import ../driver { paste_counts, text_of, zone }
+import ../driver { paste_counts, rows, text_of, zone }
 
 with test_tabs
 
@@ -148,4 +148,53 @@ test "counts that haven't been used yet can be had back, whatever is done next" 
   if tab.count(role(:dialog)) == 0 { tab.click("Paste counts") }
   if tab.is_visible("Put it back") { tab.click("Put it back") }
   expect tab.value("Counts") == "C3,D2,7"
+}
+
+test "events that can't be counted are refused at once, and text that may be half typed at a press" {
+  set_time_limit(2m)
+  no_actions = "There are no passes, shots or turnovers here yet."
+  tab = open_tab("/")
+  tab.click("Paste counts")
+  for (sheet, is_at_once, said) in [
+    ("type,x,y,end_x,end_y shot,90", true, "Line 2: x and y should both be numbers."),
+    ("type,x,y,end_x shot,90,50", false, "Line 1: a sheet of events needs a column called end_y."),
+    ("A3,Z9", false, "Line 1: “Z9” isn't a zone from A1 to H5, “shot” or “lost”."),
+    ("type,x,y,end_x,end_y", true, no_actions),
+    ("from,to,count", false, no_actions),
+    (
+      "type,x,y,end_x,end_y \"shot",
+      false,
+      "Line 2 can't be read. Look for a stray quotation mark.",
+    ),
+  ] {
+    tab.press_in("Counts", "ctrl+a")
+    tab.paste("Counts", rows(sheet))
+    expect text_of(tab, "dialog [role=alert]") == if is_at_once { said } else { "" }
+    tab.click("Use these counts")
+    expect text_of(tab, "dialog [role=alert]") == said
+  }
+}
+
+fn choices(tab: BrowserTab) -> List<Text> {
+  ["Pitch size", "y starts at", "Match name"].map(field => tab.value(field))
+}
+
+test "the pitch and the side outlast Cancel and a use, and the match's name only Cancel" {
+  set_time_limit(2m)
+  events = rows("type,x,y,end_x,end_y shot,90,10")
+  tab = open_tab("/")
+  tab.click("Paste counts")
+  tab.paste("Counts", events)
+  tab.type("Pitch size", "120 × 80")
+  tab.type("y starts at", "Their right")
+  tab.type("Match name", "Cup")
+  tab.click("Cancel")
+  tab.click("Paste counts")
+  expect choices(tab) == ["yards", "right", "Cup"]
+  tab.click("Use these counts")
+  tab.click("Paste counts")
+  tab.paste("Counts", events)
+  expect choices(tab) == ["yards", "right", ""]
+  tab.click("Fill in from Pasted opponent")
+  expect tab.value("Counts") == rows("from,to,count start,G5,1 G5,shot,1 ")
 }

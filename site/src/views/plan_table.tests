@@ -131,3 +131,13 @@ test "a double click on any plan's Delete removes just that plan, however the ta
     wait(11s)
   }
 }
+
+test "plans' names that differ only in case are different names" {
+  tab = open_tab("/")
+  tab.click("Open Low block")
+  for (typed, kept) in [("high press", "high press"), ("High press", "High press 2")] {
+    tab.type("Plan name", typed)
+    tab.press("enter")
+    expect names(tab) == ["My plan", "High press", kept]
+  }
+}

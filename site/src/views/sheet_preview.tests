@@ -169,3 +169,33 @@ test "other short rows, and a header that's repeated unchanged, are still read" 
   tab.click("Fill in from Rovers")
   expect tab.value("Counts") == rows("from,to,count start,A3,1 A3,H3,1 H3,shot,1 ")
 }
+
+test "a blank match is previewed as Match 1 beside a named one, with the commonest outcome first" {
+  set_time_limit(2m)
+  passes = ",pass,5,50,90,50,Blocked Cup,pass,5,50,90,50,out ,pass,5,50,90,50,OUT"
+  tab = open_tab("/")
+  tab.click("Paste counts")
+  expect tab.count("Match name") == 1
+  tab.paste("Counts", rows("match,type,x,y,end_x,end_y,outcome {passes} ,shot,90,50"))
+  expect previewed(tab) == ["Match 1 0 1 2", "Cup 0 0 1"] and tab.count("Match name") == 0
+  expect tab.texts(css("#preview .reading"))[0]
+    == "Passes with these outcomes are taken as turnovers: “out” (2) and “Blocked” (1)."
+}
+
+test "a sheet of counts ignores its header, and has no notes on how it was read" {
+  tab = open_tab("/")
+  tab.click("Paste counts")
+  tab.paste("Counts", rows("from,to,minute A3,B2,44 G3,shot,45"))
+  expect previewed(tab) == ["Match 1 44 45 0"] and text_of(tab, "#skipped, .reading") == ""
+}
+
+test "a header that's repeated is a skipped row, unless the sheet names teams" {
+  (sheet, skipped) = each(
+    ("type,x,y,end_x,end_y shot,90,50 ", "1 row was skipped."),
+    ("team,type,x,y,end_x,end_y Rovers,shot,90,50 ", "0 rows were skipped."),
+  )
+  tab = open_tab("/")
+  tab.click("Paste counts")
+  tab.paste("Counts", rows(sheet.repeat(2)))
+  expect previewed(tab) == ["Match 1 0 2 0"] and text_of(tab, "#skipped") == skipped
+}
