@@ -19,6 +19,13 @@ pub fn Sheet.of(text: Str) -> Sheet {
   }
 }
 
+// The teams to pick from. Only events can name any.
+pub fn Sheet.teams(self) -> List<Text> {
+  if self is :events(events) { events.teams() } else { [] }
+}
+
+pub fn Sheet.names_matches(self) -> Bool { self is :events(events) and events.names_matches() }
+
 pub fn Sheet.preview(self, picked_team: Str, frame: Frame) -> Preview {
   match self {
     :counts(seen) => :ready(Counted { matches: [Arrival { name: "", seen }], skipped: 0 })
