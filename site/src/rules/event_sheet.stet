@@ -4,9 +4,9 @@
 //     Home,Riverside,pass,6,40,30,16,complete
 import csv
 import unicode
-import ./count_sheet { Mistake }
 import ./counts { Counts, Event }
 import ./frame { Frame }
+import ./mistake { Mistake }
 import ./pitch { Point, Zone }
 import ./team { Arrival }
 
@@ -42,8 +42,8 @@ pub type Events {
   rows: List<Row>,
   team_names: List<Text>,
   match_names: List<Text>,
-  pub readonly has_outcome_column: Bool,
-  pub readonly has_team_column: Bool,
+  has_outcome_column: Bool,
+  has_team_column: Bool,
 }
 
 // Returns none if the text doesn't begin with a header of events.
@@ -180,9 +180,15 @@ pub fn Events.names_matches(self) -> Bool { @match_names.any(name => not name.is
 // An outcome that's taken as a turnover, as it's first spelled, and how many passes had it.
 pub data Failure { outcome: Text, passes: Int }
 
-// It has just the matches in which the team has an action. The commonest failure comes first.
-pub data Counted { matches: List<Arrival>, skipped: Int, failures: List<Failure> = [] }
-  where matches.size > 0
+// The matches in which a team has an action, and what was made of the sheet on the way to them. The
+// commonest failure comes first.
+pub data Counted {
+  matches: List<Arrival>,
+  skipped: Int,
+  failures: List<Failure> = [],
+  has_outcome_column: Bool = true,
+  has_team_column: Bool = true,
+} where matches.size > 0
 
 data Progress { seen: Counts, has_ball: Bool = false }
 
@@ -213,6 +219,8 @@ pub fn Events.count(self, picked: Str, frame: Frame) -> Counted fails Mistake {
     matches: matches.map((at, so_far) => Arrival { name: @match_names[at], seen: so_far.seen }),
     skipped,
     failures: failures.values().sorted_by(failure => -failure.passes),
+    has_outcome_column: @has_outcome_column,
+    has_team_column: @has_team_column,
   }
 }
 

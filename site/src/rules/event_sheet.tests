@@ -1,4 +1,5 @@
 import random
+import ./count_sheet
 import ./fixtures { riverside_events }
 
 const yards = Frame { scale: :yards }
@@ -39,8 +40,11 @@ test "columns come in any order, and y starts at either side" {
 test "case, spaces, blank lines, short rows and other columns are ignored" {
   text =
     "\u{feff},,\nFrom, TYPE ,X,Y,End_X,End_Y,Outcome\n6'1\",PASS, 1 ,1,2,2,Complete\n,,\n,Shot,1,1"
-  expect counted(text)
-    == Counted { matches: [arrival("", "start,A1,1 A1,A1,1 A1,shot,1")], skipped: 0 }
+  expect counted(text) == Counted {
+    matches: [arrival("", "start,A1,1 A1,A1,1 A1,shot,1")],
+    skipped: 0,
+    has_team_column: false,
+  }
 }
 
 test "a point that's needed has to be there and on the pitch, and no other does" {
@@ -164,8 +168,12 @@ test "the header decides the separator, whatever the rows have in them" {
   expect counted("type,x,y,end_x,end_y,match\n;\n;") fails Mistake.no_actions
   text = "\n,,\ntype,x,y,end_x,end_y\na;b\nc;d\ne;f\nshot,1,1"
   separated = each(text, text.replace(",", "\t"), text.replace(";", "|").replace(",", ";"))
-  expect counted(separated)
-    == Counted { matches: [arrival("", "start,A1,1 A1,shot,1")], skipped: 3 }
+  expect counted(separated) == Counted {
+    matches: [arrival("", "start,A1,1 A1,shot,1")],
+    skipped: 3,
+    has_outcome_column: false,
+    has_team_column: false,
+  }
 }
 
 const all_columns: List<Text> = ["match", "team", "type", "x", "y", "end_x", "end_y", "note"]

@@ -1,14 +1,18 @@
 // Whatever has been pasted, which is read as she types so that she can see what it would add.
-import ./count_sheet { Mistake }
+import ./count_sheet
 import ./counts { Counts }
 import ./event_sheet { Counted, Events }
 import ./frame { Frame }
+import ./mistake { Mistake }
 import ./team { Arrival }
 
 pub type Sheet = counts(Counts) | events(Events) | unread(Mistake)
 
-// A refused sheet has no matches at all, so none of it can be added.
-pub type Preview = ready(Counted) | refused(Mistake)
+// A refusal that doesn't show at once waits until the sheet is to be used.
+pub data Refusal { reason: Text, shows_at_once: Bool }
+
+// What comes of a sheet, once its team and its pitch are chosen.
+pub type Preview = counts(Counts) | events(Counted) | refused(Refusal)
 
 pub fn Sheet.of(text: Str) -> Sheet {
   {
@@ -28,8 +32,27 @@ pub fn Sheet.names_matches(self) -> Bool { self is :events(events) and events.na
 
 pub fn Sheet.preview(self, picked_team: Str, frame: Frame) -> Preview {
   match self {
-    :counts(seen) => :ready(Counted { matches: [Arrival { name: "", seen }], skipped: 0 })
-    :events(events) => Preview.ready(events.count(picked_team, frame)) catch e { :refused(e) }
-    :unread(mistake) => :refused(mistake)
+    :counts(seen) => :counts(seen)
+    :events(events) => Preview.events(events.count(picked_team, frame)) catch e { @refuse(e) }
+    :unread(mistake) => @refuse(mistake)
+  }
+}
+
+// Half-typed text isn't a mistake yet. Events that were read and can't be counted are, and so is a
+// row that doesn't fit their header.
+fn Sheet.refuse(self, mistake: Mistake) -> Preview {
+  is_misfit = mistake is :extra_cells(_, _, _) | :no_type(_) | :no_team(_) | :other_header(_)
+  :refused(Refusal { reason: mistake.explain(), shows_at_once: self is :events(_) or is_misfit })
+}
+
+// A match that the sheet doesn't name is given this name. A refused sheet has no matches at all, so
+// none of it can be added.
+pub fn Preview.arrivals(self, match_name: Str) -> List<Arrival> {
+  match self {
+    :counts(seen) => [Arrival { name: match_name, seen }]
+    :events(counted) => counted.matches.map(one => {
+      if one.name.is_empty() { Arrival { ..one, name: match_name } } else { one }
+    })
+    :refused(_) => []
   }
 }

@@ -70,30 +70,23 @@ pub helper form() {
 
   pub live names_matches = @sheet.names_matches()
   pub live preview = @sheet.preview(@picked_team else "", @frame)
-
-  pub live arrivals: List<Arrival> = match @preview {
-    :ready(counted) if @names_matches => counted.matches
-    :ready(counted) => counted.matches.map(one => Arrival { ..one, name: @match_name })
-    :refused(_) => []
-  }
+  pub live arrivals = @preview.arrivals(if @names_matches { "" } else { @match_name })
 
   // What the field for the team's name shows, which may be blank, and the team that this means.
   pub live team_field: Text = @typed_name else suggested_name() else scouting.scouted?.name else ""
   pub live team_name = scouting.team_name(@team_field)
 
   pub live warning = warning_for(@team_name, @arrivals)
-  pub live refusal: Text? = @last_refusal else refusal_at_once()
+
+  pub live refusal: Text? = match @preview {
+    :refused(refusal) if refusal.shows_at_once => @last_refusal else refusal.reason
+    else => @last_refusal
+  }
 
   // Counts that came from her team would be counted twice if they were added to it.
   fn suggested_name() -> Text? {
     if @sheet is :events(_) { return @picked_team }
     team.name_for_copy(try @draft.copy_of, teams.all)
-  }
-
-  // Half-typed counts aren't a mistake yet, but events that don't fit the header or pitch are.
-  fn refusal_at_once() -> Text? {
-    :refused(mistake) = @preview else return none
-    if @sheet is :events(_) or mistake.is_misfit() { mistake.explain() } else { none }
   }
 
   task forget_refusal {
@@ -120,8 +113,8 @@ pub helper form() {
 
   // Returns false, and says why in `refusal`, if the matches can't be added.
   pub fn check() -> Bool {
-    if @preview is :refused(mistake) {
-      @last_refusal = mistake.explain()
+    if @preview is :refused(refusal) {
+      @last_refusal = refusal.reason
     } else if scouting.is_made_up(@team_name) {
       @last_refusal = "{@team_name} is a made-up team. Give yours another name."
     } else {

@@ -70,9 +70,9 @@ pub view PasteDialog(on.close) {
         <TeamName text={@form.team_field}/>
         if not @form.names_matches { <MatchName/> }
       </div>
-      if @form.preview is :ready(counted) {
+      if @form.preview is not :refused(_) {
         <SheetPreview team_name={@form.team_name} arrivals={@form.arrivals} warning={@form.warning}>
-          if @form.sheet is :events(events) { <HowItWasRead events={events} counted={counted}/> }
+          if @form.preview is :events(counted) { <HowItWasRead counted={counted}/> }
         </SheetPreview>
       }
       if @form.refusal is some(reason) { <p class="alert danger" role="alert">{reason}</p> }

@@ -1,7 +1,7 @@
 // The matches that a sheet would add, and those that they'd replace.
 import fields
 import extra/data_table
-import ../rules/event_sheet { Counted, Events }
+import ../rules/event_sheet { Counted }
 import ../rules/figures
 import ../rules/team { Arrival }
 import ../state/teams
@@ -44,17 +44,17 @@ pub view SheetPreview(team_name: Str, arrivals: List<Arrival>, warning: Text?, c
 }
 
 // What was made of a sheet of events, where that may not be what she meant.
-pub view HowItWasRead(events: Events, counted: Counted) {
+pub view HowItWasRead(counted: Counted) {
   <small id="skipped">"{counted.skipped.with_noun("row was", "rows were")} skipped."</small>
   if not counted.failures.is_empty() {
     listed =
       figures.listed(counted.failures.map(one => "“{one.outcome}” ({one.passes.with_commas()})"))
     <p class="reading">"Passes with these outcomes are taken as turnovers: {listed}."</p>
   }
-  if not events.has_outcome_column {
+  if not counted.has_outcome_column {
     <p class="reading">"There's no outcome column, so every pass is taken as completed."</p>
   }
-  if not events.has_team_column {
+  if not counted.has_team_column {
     <p class="reading">"There's no team column, so every row is taken as one team's."</p>
   }
 }
