@@ -5,15 +5,11 @@
 import csv
 import unicode
 import ./counts { Counts, Event }
+import ./event_header { Header }
 import ./frame { Frame }
 import ./mistake { Mistake }
 import ./pitch { Point, Zone }
 import ./team { Arrival }
-
-const needed_columns: List<Text> = ["type", "x", "y", "end_x", "end_y"]
-
-// The last three are a sheet of counts'.
-const other_columns: List<Text> = ["outcome", "team", "match", "from", "to", "count"]
 
 const completed: List<Text> = [
   "", "na", "complete", "completed", "success", "successful", "true", "1",
@@ -21,9 +17,15 @@ const completed: List<Text> = [
 
 type Kind = pass | failed_pass(outcome: Text) | carry | shot | loss | other
 
-// `team` and `played_in` are positions in the sheet's lists of names. A point is none if it's
-// missing, or isn't a pair of numbers.
-data Row { line: Int, team: Int, played_in: Int, kind: Kind, from: Point?, to: Point? }
+// `team` and `played_in` are positions in the sheet's lists of names.
+data Row {
+  line: Int,
+  team: Int,
+  played_in: Int,
+  kind: Kind = :other,
+  from: Point? = none,
+  to: Point? = none,
+}
 
 // The names in a column, each as it's first spelled. A blank counts as one.
 type Names { spelled: List<Text> = [], positions: Map<Text, Int> = Map() }
@@ -55,53 +57,43 @@ pub fn parse(text: Str) -> Events? fails Mistake {
   repaired = csv.repair(joined, separator, csv.Leniency { quotes: :allow_bare })
   var reader = csv.reader(repaired, separator)
   if not next_row(edit reader) { return none }
-  header = column_names(reader.row)
-  if needed_columns.first_where(name => not header.has(name)) is some(missing) {
-    // A header of counts begins with "from", and may go on with any words.
-    if header[0] == "from" or not needed_columns.any(name => header.has(name)) { return none }
-    fail Mistake.missing_column(reader.line, missing)
-  }
+  header = try Header.of(reader.row, reader.line)
+  events = read_rows(edit reader, header)
+  if events.first_with_no_team() is some(line) { fail Mistake.no_team(line) }
+  events
+}
 
-  (kind, outcome) = (header.find("type"), header.find("outcome"))
-  (team_column, match_column) = (header.find("team"), header.find("match"))
-  start = (header.find("x"), header.find("y"))
-  end = (header.find("end_x"), header.find("end_y"))
+fn read_rows(edit reader: csv.Reader, header: Header) -> Events fails Mistake {
   var rows = List<Row>(), teams = Names {}, matches = Names {}
-  while next_row(edit reader, width: header.size) {
+  while next_row(edit reader, width: header.width()) {
     line = reader.line
-    var cells = reader.row[..]
-    is_header = point_in(cells, start) is none and is_a_header(cells, header)
-    if is_header and not are_same_columns(column_names(cells), header) {
-      fail Mistake.other_header(line)
-    }
-
-    if cells.size > header.size { fail Mistake.extra_cells(line, cells.size, header.size) }
-    if kind is some(at) and cells.size <= at { fail Mistake.no_type(line) }
-
-    // The header again is skipped like any row that isn't counted, and names no team or match.
-    if is_header { cells = [] }
-    rows.push(Row {
-      line,
-      team: teams.position_of(cell_in(cells, team_column)),
-      played_in: matches.position_of(cell_in(cells, match_column)),
-      kind: kind_of(cell_in(cells, kind), cell_in(cells, outcome)),
-      from: point_in(cells, start),
-      to: point_in(cells, end),
+    rows.push(match header.fields_of(reader.row, line) {
+      some(fields) => Row {
+        line,
+        team: teams.position_of(fields.team),
+        played_in: matches.position_of(fields.played_in),
+        kind: kind_of(fields.kind, fields.outcome),
+        from: fields.from,
+        to: fields.to,
+      }
+      // The header again is a skipped row, and names no team or match.
+      none => Row { line, team: teams.position_of(""), played_in: matches.position_of("") }
     })
-  }
-
-  if teams.spelled.any(name => not name.is_empty()) {
-    nameless = rows.first_where(row => row.kind != :other and teams.spelled[row.team].is_empty())
-    if nameless is some(row) { fail Mistake.no_team(row.line) }
   }
 
   Events {
     rows,
     team_names: teams.spelled,
     match_names: matches.spelled,
-    has_outcome_column: outcome is not none,
-    has_team_column: team_column is not none,
+    has_outcome_column: header.has_outcome_column(),
+    has_team_column: header.has_team_column(),
   }
+}
+
+// The line of the first action that has no team, in a sheet whose other rows name one.
+fn Events.first_with_no_team(self) -> Int? {
+  if @team_names.all(name => name.is_empty()) { return none }
+  @rows.first_where(row => row.kind != :other and @team_names[row.team].is_empty())?.line
 }
 
 // The header alone says what the separator is, since the rows' notes may be full of another.
@@ -109,28 +101,6 @@ fn through_header(text: Str) -> Str {
   start = text.bytes.find_where(byte => byte is 'a'..='z' | 'A'..='Z') else return text
   length = text.bytes[start..].find_where(byte => byte is '\r' | '\n') else return text
   text.first_bytes(start + length)
-}
-
-fn column_names(cells: [Text]) -> List<Text> { cells.map(cell => unicode.trim(cell).lower_ascii()) }
-
-fn are_same_columns(a: [Text], b: [Text]) -> Bool {
-  every at in 0..max(a.size, b.size) { cell_in(a, at) == cell_in(b, at) }
-}
-
-// A row is taken for a header if it has the names of two columns. An "x" or a "y" may well be a
-// team or a note, so those count only where the first header has a point.
-fn is_a_header(cells: [Text], first: [Text]) -> Bool {
-  var found = Set<Text>()
-  for at, name in column_names(cells) {
-    is_column = match name {
-      "x" | "y" => cell_in(first, at) is "x" | "y" | "end_x" | "end_y"
-      else => needed_columns.has(name) or other_columns.has(name)
-    }
-
-    if is_column { found.add(name) }
-  }
-
-  found.size >= 2
 }
 
 // A row of empty cells is a spreadsheet's blank line, unless it's wider than the sheet.
@@ -142,15 +112,6 @@ fn next_row(edit reader: csv.Reader, width: Int = Int.max_value()) -> Bool fails
   }
 
   false
-}
-
-// A column that the sheet lacks, or that a short row leaves off, is blank.
-fn cell_in(cells: [Text], column: Int?) -> Str {
-  if column is some(at) and at < cells.size { unicode.trim(cells[at]) } else { "" }
-}
-
-fn point_in(cells: [Text], columns: (Int?, Int?)) -> Point? {
-  Point { x: try cell_in(cells, columns.0).to_float(), y: try cell_in(cells, columns.1).to_float() }
 }
 
 fn kind_of(word: Str, outcome: Str) -> Kind {
