@@ -13,18 +13,18 @@ pub table Aim  | label: Str {
 pub data Dab { zone: Zone, tactic: Tactic }
 
 // Returns none if there's no effort left, or if no point would help.
-pub fn best_dab(team: Opponent, plan: Plan, aim: Aim) -> Dab? {
+pub fn best_dab(opponent: Opponent, plan: Plan, aim: Aim) -> Dab? {
   // So painting it spends one point of the budget, and changes none of the analyst's own paint.
   claim if result is some(dab) {
     plan.left() > 0
       and (plan.efforts[dab.zone] is none or 1 <= plan.points(dab.zone, dab.tactic) <= 2)
   }
 
-  var best: Dab? = none, best_score = score(team, plan, aim)
+  var best: Dab? = none, best_score = score(opponent, plan, aim)
   for dab in open_dabs(plan) {
     var tried = copy plan
     _ = tried.paint(dab.zone, dab.tactic)
-    tried_score = score(team, tried, aim)
+    tried_score = score(opponent, tried, aim)
     if tried_score > best_score { (best, best_score) = (dab, tried_score) }
   }
 
@@ -38,8 +38,8 @@ fn open_dabs(plan: Plan) -> List<Dab> {
   dabs.filter(dab => plan.points_in(dab.zone) == plan.points(dab.zone, dab.tactic) < max_points)
 }
 
-fn score(team: Opponent, plan: Plan, aim: Aim) -> F64 {
-  outcome = outcome_against(team, plan)
+fn score(opponent: Opponent, plan: Plan, aim: Aim) -> F64 {
+  outcome = outcome_against(opponent, plan)
   match aim {
     :concede_less => -outcome.goal
     :win_it_high => outcome.won_in_their_half

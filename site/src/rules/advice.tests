@@ -1,25 +1,25 @@
-import ./fixtures { counts_of, plan_of, simple_team, zone }
+import ./fixtures { counts_of, plan_of, simple_opponent, zone }
 
 // Every possession starts in A3, where a point of pressing ends 14% of them. Standing off in D3
 // takes 10% off the shots there, and a screen in B3 cuts out 6% of the first passes.
 test "the best point goes where every possession has to pass" {
-  expect best_dab(simple_team(:rigid), plan_of(), :concede_less)
+  expect best_dab(simple_opponent(:rigid), plan_of(), :concede_less)
     == Dab { zone: zone("A3"), tactic: :press }
 }
 
 test "a zone that has another tactic is left as it is" {
-  dab = best_dab(simple_team(:rigid), plan_of(screen: "A3"), :concede_less)
+  dab = best_dab(simple_opponent(:rigid), plan_of(screen: "A3"), :concede_less)
   expect dab is some(found) and found.zone != zone("A3")
 }
 
 test "there's no advice once the budget is spent" {
-  expect best_dab(simple_team(:rigid), Plan(0), :win_it_high) is none
+  expect best_dab(simple_opponent(:rigid), Plan(0), :win_it_high) is none
 }
 
 test "there's none when no point would help" {
-  var team = simple_team(:rigid)
-  team.habits[zone("D3")] = team.habits[zone("A3")]
-  expect best_dab(team, plan_of(), :concede_less) is none
+  var opponent = simple_opponent(:rigid)
+  opponent.habits[zone("D3")] = opponent.habits[zone("A3")]
+  expect best_dab(opponent, plan_of(), :concede_less) is none
 }
 
 // They shoot at once from H3. A press would stop 4% of the shots, and standing off stops none, but

@@ -12,15 +12,18 @@ const least_visible_touches = 0.0005
 
 pub type Analysis { pub readonly planned: Forecast, pub readonly unpainted: Forecast }
 
-pub fn Analysis.new(team: Opponent, plan: Plan) -> Analysis {
-  claim identical(result.planned, Forecast(Chain(team, plan)))
-  claim identical(result.unpainted, Forecast(Chain(team, Plan(0))))
+pub fn Analysis.new(opponent: Opponent, plan: Plan) -> Analysis {
+  claim identical(result.planned, Forecast(Chain(opponent, plan)))
+  claim identical(result.unpainted, Forecast(Chain(opponent, Plan(0))))
 
   // The table works out less than this does, but the two never disagree about a plan.
-  claim identical(result.planned.outcome, outcome_against(team, plan))
-  claim identical(result.unpainted.outcome, outcome_against(team, Plan(0)))
+  claim identical(result.planned.outcome, outcome_against(opponent, plan))
+  claim identical(result.unpainted.outcome, outcome_against(opponent, Plan(0)))
 
-  Analysis { planned: Forecast(Chain(team, plan)), unpainted: Forecast(Chain(team, Plan(0))) }
+  Analysis {
+    planned: Forecast(Chain(opponent, plan)),
+    unpainted: Forecast(Chain(opponent, Plan(0))),
+  }
 }
 
 // The share of a zone's danger that the plan stops. It's below zero if it adds more.

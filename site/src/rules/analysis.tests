@@ -1,31 +1,31 @@
-import ./fixtures { counts_of, plan_from, plan_of, simple_team, zone }
+import ./fixtures { counts_of, plan_from, plan_of, simple_opponent, zone }
 import ./heat_map { HeatMap }
 import ./pitch
 import ./route
 
 test "with nothing painted, nothing is prevented and no space is opened" {
-  found = Analysis(simple_team(:sharp), plan_of())
+  found = Analysis(simple_opponent(:sharp), plan_of())
   expect found.goal_change() == 0.0 and found.open_spaces().is_empty()
 }
 
 test "guarding one option opens the other" {
-  found = Analysis(simple_team(:ruthless), plan_of(stand_off: "D3 D3 D3"))
+  found = Analysis(simple_opponent(:ruthless), plan_of(stand_off: "D3 D3 D3"))
   expect found.open_spaces().map(pitch.name) == ["D1"] and found.goal_change() < 0.0
 }
 
 test "a press with no cover can make things worse" {
-  found = Analysis(simple_team(:sharp), plan_of(press: "C3 C3 C3"))
+  found = Analysis(simple_opponent(:sharp), plan_of(press: "C3 C3 C3"))
   expect found.open_spaces()[0] == zone("D3") and found.goal_change() > 0.5
 }
 
 test "the likeliest wins come best first" {
-  found = Analysis(simple_team(:rigid), plan_of(press: "D1 D1", stand_off: "D3 D3"))
+  found = Analysis(simple_opponent(:rigid), plan_of(press: "D1 D1", stand_off: "D3 D3"))
   expect found.likeliest_wins().map(pitch.name) == ["D1", "A3", "D3"]
 }
 
 test "the uncertain share goes by touches, and not by zones" {
   seen = counts_of([("A3", :loss, 30), ("D3", :loss, 30)])
-  expect Analysis(simple_team(:rigid), plan_of()).uncertain_share(seen).is_near(1.0 / 3.0, 1e-9)
+  expect Analysis(simple_opponent(:rigid), plan_of()).uncertain_share(seen).is_near(1.0 / 3.0, 1e-9)
 }
 
 test "a dangerous space ranks above a busier, harmless one" {
@@ -42,7 +42,7 @@ test "a dangerous space ranks above a busier, harmless one" {
 // By hand: the press leaves 0.86 touches in each of D1 and D3, beside the one in A3.
 test "the uncertain share is of the touches that they get against this plan" {
   seen = counts_of([("A3", :loss, 30), ("D3", :loss, 30)])
-  share = Analysis(simple_team(:rigid), plan_of(press: "A3")).uncertain_share(seen)
+  share = Analysis(simple_opponent(:rigid), plan_of(press: "A3")).uncertain_share(seen)
   expect share.is_near(0.86 / 2.72, 1e-5)
 }
 
@@ -74,8 +74,8 @@ test "any counts and any plan give a figure in every zone of every map, and a ro
     _ = seen.record(from, event, u32.max_value() >> (shift % 32))
   }
 
-  team = Opponent(seen, reading)
-  found = Analysis(team, plan_from(dabs))
+  opponent = Opponent(seen, reading)
+  found = Analysis(opponent, plan_from(dabs))
   for map in HeatMap.all {
     for cell in map.cells(found) {
       expect cell.figure.bytes.any(byte => byte.is_digit()) and -1.0 <= cell.shade <= 1.0
@@ -84,6 +84,6 @@ test "any counts and any plan give a figure in every zone of every map, and a ro
 
   expect 0.0 <= found.planned.outcome.goal <= found.planned.outcome.shot <= 1.0
   expect found.goal_change() >= -1.0 and 0.0 <= found.uncertain_share(seen) <= 1.0
-  worst = route.most_dangerous(team, found.planned.chain, start)
+  worst = route.most_dangerous(opponent, found.planned.chain, start)
   expect worst.stops[0] == start and 0.0 <= worst.chance <= found.planned.danger[start] + 1e-12
 }

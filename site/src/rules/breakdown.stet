@@ -8,25 +8,25 @@ import ./plan { Plan }
 
 // What the comparison would give as a plan's share prevented, if this were the only match.
 spec fn share_alone(seen: Counts, reading: Reading, plan: Plan) -> F64 {
-  team = Opponent(seen, reading)
-  -relative_change(outcome_against(team, Plan(0)).goal, outcome_against(team, plan).goal)
+  opponent = Opponent(seen, reading)
+  -relative_change(outcome_against(opponent, Plan(0)).goal, outcome_against(opponent, plan).goal)
 }
 
 // One match as an opponent, and the plans that have been tried against it.
 type Trials {
   seen: Counts,
   reading: Reading,
-  team: Opponent,
+  opponent: Opponent,
   unpainted: F64,
   tried: List<(Plan, F64)>,
 }
-  claim identical(@team, Opponent(@seen, @reading))
-  claim identical(@unpainted, outcome_against(@team, Plan(0)).goal)
+  claim identical(@opponent, Opponent(@seen, @reading))
+  claim identical(@unpainted, outcome_against(@opponent, Plan(0)).goal)
   claim every (plan, share) in @tried { identical(share, share_alone(@seen, @reading, plan)) }
 
 fn Trials.new(seen: Counts, reading: Reading) -> Trials {
-  team = Opponent(seen, reading)
-  Trials { seen, reading, unpainted: outcome_against(team, Plan(0)).goal, team, tried: [] }
+  opponent = Opponent(seen, reading)
+  Trials { seen, reading, unpainted: outcome_against(opponent, Plan(0)).goal, opponent, tried: [] }
 }
 
 fn Trials.is_of(self, seen: Counts, reading: Reading) -> Bool {
@@ -43,7 +43,7 @@ fn Trials.share_of(self, wanted: Plan) -> F64? {
 
 fn Trials.try_plan(edit self, plan: Plan, wanted: [Plan]) {
   @tried.retain(((earlier, _)) => wanted.has(earlier))
-  @tried.push((plan, -relative_change(@unpainted, outcome_against(@team, plan).goal)))
+  @tried.push((plan, -relative_change(@unpainted, outcome_against(@opponent, plan).goal)))
 }
 
 pub type Breakdown { known: List<Trials> = [] }

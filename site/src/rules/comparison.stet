@@ -11,29 +11,30 @@ pub data Trial { entry: Entry, outcome: Outcome, prevented: F64 }
 pub type Comparison { pub readonly unpainted: Outcome, pub readonly trials: List<Trial> }
 
 // No result is kept with a plan, so none can be left over from another opponent.
-pub fn Comparison.new(team: Opponent, entries: [Entry]) -> Comparison {
-  spec baseline = outcome_against(team, Plan(0))
+pub fn Comparison.new(opponent: Opponent, entries: [Entry]) -> Comparison {
+  spec baseline = outcome_against(opponent, Plan(0))
   claim identical(result.unpainted, baseline)
   claim result.trials.size == entries.size
   claim every i, trial in result.trials {
-    trial.entry == entries[i] and identical(trial.outcome, outcome_against(team, entries[i].plan))
+    trial.entry == entries[i]
+      and identical(trial.outcome, outcome_against(opponent, entries[i].plan))
   }
 
   claim every trial in result.trials {
     identical(trial.prevented, -relative_change(baseline.goal, trial.outcome.goal))
   }
 
-  unpainted = outcome_against(team, Plan(0))
+  unpainted = outcome_against(opponent, Plan(0))
   trials = entries.map(entry => {
-    outcome = outcome_against(team, entry.plan)
+    outcome = outcome_against(opponent, entry.plan)
     Trial { entry, outcome, prevented: -relative_change(unpainted.goal, outcome.goal) }
   })
 
   Comparison { unpainted, trials }
 }
 
-pub fn outcome_against(team: Opponent, plan: Plan) -> Outcome {
-  forecast.outcome_of(Chain(team, plan))
+pub fn outcome_against(opponent: Opponent, plan: Plan) -> Outcome {
+  forecast.outcome_of(Chain(opponent, plan))
 }
 
 pub fn relative_change(before: F64, after: F64) -> F64 {

@@ -1,4 +1,4 @@
-import ./fixtures { plan_from, plan_of, simple_team, zone }
+import ./fixtures { plan_from, plan_of, simple_opponent, zone }
 import ./made_up
 import ./opponent { Reading }
 import ./pitch { Zone }
@@ -10,7 +10,7 @@ fn entries_of(plans: [Plan]) -> List<Entry> { plans.map(plan => Entry { name: "P
 // 0.86 of them, and the space behind it is in B3, where they never pass.
 test "each plan is measured against nothing painted, and not against another plan" {
   plans = [plan_of(press: "A3 A3"), plan_of(press: "A3"), plan_of(press: "C3 C3 C3")]
-  compared = Comparison(simple_team(:rigid), entries_of(plans))
+  compared = Comparison(simple_opponent(:rigid), entries_of(plans))
   expect compared.unpainted.shot.is_near(0.4, 1e-9)
   expect compared.trials[0].prevented.is_near(1.0 - 0.86 * 0.86, 1e-5)
   expect compared.trials[1].prevented.is_near(0.14, 1e-5)
@@ -18,21 +18,21 @@ test "each plan is measured against nothing painted, and not against another pla
 }
 
 test "a blank plan prevents nothing, and a plan's place and budget don't change its result" (
-  scouted: made_up.Team,
+  scouted: made_up.MadeUpTeam,
   reading: Reading,
   dabs: [(Zone, Tactic)],
   budget: plan.Budget,
 ) {
   var tight = plan_from(dabs)
   expect tight.set_budget(tight.spent())
-  team = Opponent(made_up.scout(scouted, 1), reading)
-  trials = Comparison(team, entries_of([plan_from(dabs), Plan(budget), tight])).trials
+  opponent = Opponent(made_up.scout(scouted, 1), reading)
+  trials = Comparison(opponent, entries_of([plan_from(dabs), Plan(budget), tight])).trials
   expect trials[1].prevented == 0.0
   expect (trials[0].outcome, trials[0].prevented) == (trials[2].outcome, trials[2].prevented)
 }
 
 test "against a team that never shoots, there's nothing to prevent" {
-  var team = simple_team(:rigid)
-  team.habits[zone("D3")] = team.habits[zone("A3")]
-  expect Comparison(team, entries_of([plan_of(press: "A3")])).trials[0].prevented == 0.0
+  var opponent = simple_opponent(:rigid)
+  opponent.habits[zone("D3")] = opponent.habits[zone("A3")]
+  expect Comparison(opponent, entries_of([plan_of(press: "A3")])).trials[0].prevented == 0.0
 }

@@ -32,14 +32,14 @@ data Pressure { losses: F64, forward_passes: F64, shot_quality: F64 }
 // Each list has an entry for each zone.
 pub data Chain { steps: List<Chances>, shot_quality: List<F64>, starts: List<F64> }
 
-pub fn Chain.new(team: Opponent, plan: Plan) -> Chain {
-  covers = pitch.zones.map(zone => cover_of(plan, zone, team.reading.strength))
+pub fn Chain.new(opponent: Opponent, plan: Plan) -> Chain {
+  covers = pitch.zones.map(zone => cover_of(plan, zone, opponent.reading.strength))
   Chain {
-    steps: pitch.zones.map(zone => Chances(weigh_options(team.habits[zone], zone, covers))),
+    steps: pitch.zones.map(zone => Chances(weigh_options(opponent.habits[zone], zone, covers))),
     shot_quality: pitch.zones.map(
       zone => style.shot_quality(zone) * covers[zone].on_ball.shot_quality
     ),
-    starts: team.starts,
+    starts: opponent.starts,
   }
 }
 

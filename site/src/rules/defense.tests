@@ -1,8 +1,8 @@
 import ./counts { Counts, Event }
-import ./fixtures { plan_from, plan_of, simple_team, zone }
+import ./fixtures { plan_from, plan_of, simple_opponent, zone }
 
 fn step_from(name: Str, plan: Plan, reading: opponent.Reading = :rigid) -> Chances {
-  Chain(simple_team(reading), plan).steps[zone(name)]
+  Chain(simple_opponent(reading), plan).steps[zone(name)]
 }
 
 // Rounding moves a chance by a few millionths.
@@ -37,22 +37,22 @@ test "screens cut out passes across and into their zones, in the order that the 
 }
 
 test "a screen cuts out less near our goal" {
-  var team = simple_team(:rigid)
-  team.habits[zone("G3")].passes.swap(zone("D3"), zone("H3"))
-  step = Chain(team, plan_of(screen: "H3")).steps[zone("G3")]
+  var opponent = simple_opponent(:rigid)
+  opponent.habits[zone("G3")].passes.swap(zone("D3"), zone("H3"))
+  step = Chain(opponent, plan_of(screen: "H3")).steps[zone("G3")]
   expect is_about(step.interceptions[zone("H3")], 0.4 * 0.012)
 }
 
 test "standing off wins the ball less, but spoils shots" {
-  chain = Chain(simple_team(:rigid), plan_of(stand_off: "D3"))
+  chain = Chain(simple_opponent(:rigid), plan_of(stand_off: "D3"))
   expect is_about(chain.steps[zone("D3")].tackle, 0.18)
   expect chain.shot_quality[zone("D3")].is_near(0.9 * style.shot_quality(zone("D3")), 1e-12)
 }
 
 test "standing off turns forward passes sideways" {
-  team = Opponent(Counts(), :rigid)
+  opponent = Opponent(Counts(), :rigid)
   odds = [plan_of(), plan_of(stand_off: "D3")].map(plan => {
-    passes = Chain(team, plan).steps[zone("D3")].passes
+    passes = Chain(opponent, plan).steps[zone("D3")].passes
     F64(passes[zone("E3")]) / F64(passes[zone("D2")])
   })
 
@@ -60,8 +60,8 @@ test "standing off turns forward passes sideways" {
 }
 
 test "in the space behind a press, they go forward more and shoot better" {
-  team = Opponent(Counts(), :rigid)
-  (usual, freed) = (Chain(team, plan_of()), Chain(team, plan_of(press: "F3")))
+  opponent = Opponent(Counts(), :rigid)
+  (usual, freed) = (Chain(opponent, plan_of()), Chain(opponent, plan_of(press: "F3")))
   odds = [usual, freed].map(chain => {
     passes = chain.steps[zone("G3")].passes
     F64(passes[zone("H3")]) / F64(passes[zone("G2")])

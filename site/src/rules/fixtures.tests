@@ -40,7 +40,7 @@ pub fn plan_from(dabs: [(Zone, plan.Tactic)]) -> Plan {
 // A team that starts in A3, and has the same few options wherever it is. From each zone it loses
 // the ball one time in five, and otherwise passes to D3 or D1 alike. In D3 half of those
 // passes are shots instead.
-pub fn simple_team(reading: opponent.Reading) -> Opponent {
+pub fn simple_opponent(reading: opponent.Reading) -> Opponent {
   passes = pitch.zones.map(to => if pitch.name(to) is "D3" | "D1" { 0.4 } else { 0.0 })
   var habits = List.filled(pitch.zone_count, style.Habit { passes, shot: 0.0, loss: 0.2 })
   habits[zone("D3")] = style.Habit {

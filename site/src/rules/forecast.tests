@@ -1,5 +1,5 @@
 import ./counts { Counts }
-import ./fixtures { plan_from, plan_of, simple_team, zone }
+import ./fixtures { plan_from, plan_of, simple_opponent, zone }
 import ./made_up
 import ./opponent { Opponent }
 import ./plan { Tactic }
@@ -9,7 +9,7 @@ import ./style
 // 0.4 of w and 0.2 of d, so both are 1. From D3 the chance s of a shot is 0.4 + 0.2 s + 0.2 t,
 // where t = 0.4 s + 0.4 t is that from elsewhere. So s is 0.6, and t is 0.4.
 test "a small chain gives the answers that were worked out by hand" {
-  found = Forecast(Chain(simple_team(:rigid), plan_of()))
+  found = Forecast(Chain(simple_opponent(:rigid), plan_of()))
   quality = style.shot_quality(zone("D3"))
   expect ["A3", "D3", "D1"].all(name => found.touches[zone(name)].is_near(1.0, 1e-9))
   expect ["A3", "D3", "D1"].all(name => found.wins[zone(name)].is_near(0.2, 1e-9))
@@ -20,7 +20,7 @@ test "a small chain gives the answers that were worked out by hand" {
 }
 
 test "an interception is won where the screen is" {
-  found = Forecast(Chain(simple_team(:rigid), plan_of(screen: "C3")))
+  found = Forecast(Chain(simple_opponent(:rigid), plan_of(screen: "C3")))
   expect found.wins[zone("C3")].is_near(0.4 * 0.06, 1e-5) and found.touches[zone("C3")] == 0.0
 }
 
@@ -45,12 +45,12 @@ fn play_out(chain: Chain, starts: [F64]) -> (F64, List<F64>) {
 }
 
 test "solving agrees with playing possessions out" (
-  team: made_up.Team,
+  scouted: made_up.MadeUpTeam,
   reading: opponent.Reading,
   dabs: [(Zone, Tactic)],
   from: Zone,
 ) {
-  chain = Chain(Opponent(made_up.scout(team, 1), reading), plan_from(dabs))
+  chain = Chain(Opponent(made_up.scout(scouted, 1), reading), plan_from(dabs))
   found = Forecast(chain)
   (goal, wins) = play_out(chain, chain.starts)
   expect found.outcome.goal.is_near(goal, 1e-8)

@@ -1,5 +1,5 @@
 import ./comparison { Comparison }
-import ./fixtures { plan_from, plan_of, simple_team, zone }
+import ./fixtures { plan_from, plan_of, simple_opponent, zone }
 import ./made_up
 import ./opponent { Opponent }
 import ./plan
@@ -7,7 +7,7 @@ import ./playbook { Entry, Playbook }
 
 // By hand: a press in A3 leaves 0.86 of every possession, and changes nothing after that.
 test "each map shows its own figure" {
-  found = Analysis(simple_team(:rigid), plan_of(press: "A3"))
+  found = Analysis(simple_opponent(:rigid), plan_of(press: "A3"))
   expect HeatMap.prevented.cell(found, zone("A3")).figure == "14%"
   expect HeatMap.prevented.cell(found, zone("D3")).figure == "0%"
   expect HeatMap.wins.cell(found, zone("A3")) == Cell { figure: "31.2", shade: -1.0 }
@@ -17,7 +17,7 @@ test "each map shows its own figure" {
 }
 
 test "a shade is in proportion to its legend" {
-  found = Analysis(simple_team(:rigid), plan_of(press: "A3"))
+  found = Analysis(simple_opponent(:rigid), plan_of(press: "A3"))
   expect HeatMap.prevented.cell(found, zone("A3")).shade.is_near(-14.0 / 60.0, 1e-4)
 }
 
@@ -25,9 +25,9 @@ test "a shade is in proportion to its legend" {
 // the legend, and expects the shade that's there.
 test "every cell has the shade that its figure has on the legend" {
   map = each(HeatMap.danger, HeatMap.prevented, HeatMap.wins, HeatMap.space)
-  team = Opponent(made_up.scout(:wingers, 6), :sharp)
+  opponent = Opponent(made_up.scout(:wingers, 6), :sharp)
   (low, high) = (number_in(map.low), number_in(map.high))
-  for cell in map.cells(Analysis(team, Playbook.starter().open().plan)) {
+  for cell in map.cells(Analysis(opponent, Playbook.starter().open().plan)) {
     figure = number_in(cell.figure).clamp(low, high)
     position = if map == :danger {
       (figure / low).ln() / (high / low).ln()
@@ -48,10 +48,10 @@ test "where every possession starts, the map has the share prevented that the ta
   start: Zone,
   dabs: [(Zone, plan.Tactic)],
 ) {
-  var team = simple_team(:sharp)
-  team.starts = pitch.zones.map(at => if at == start { 1.0 } else { 0.0 })
+  var opponent = simple_opponent(:sharp)
+  opponent.starts = pitch.zones.map(at => if at == start { 1.0 } else { 0.0 })
   painted = plan_from(dabs)
-  in_table = Comparison(team, [Entry { name: "Mine", plan: painted }]).trials[0].prevented
-  on_map = number_in(HeatMap.prevented.cell(Analysis(team, painted), start).figure)
+  in_table = Comparison(opponent, [Entry { name: "Mine", plan: painted }]).trials[0].prevented
+  on_map = number_in(HeatMap.prevented.cell(Analysis(opponent, painted), start).figure)
   expect on_map.is_near(in_table * 100.0, 0.501)
 }

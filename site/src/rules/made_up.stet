@@ -8,15 +8,15 @@ import ./style { Habit, Style }
 pub const max_matches = 20
 const possessions_per_match = 100
 
-pub type Matches = Int where 1 <= it <= max_matches
+pub type MatchCount = Int where 1 <= it <= max_matches
 
-pub table Team | title: Str           | summary: Str {
-  wingers      | "Harbor Wanderers"   | "Overload their left wing, and cross"
-  passers      | "Atlético Paciente"  | "Short, patient passes through the middle"
-  hoofers      | "Northgate Athletic" | "Long balls forward, often given away"
+pub table MadeUpTeam | title: Str           | summary: Str {
+  wingers            | "Harbor Wanderers"   | "Overload their left wing, and cross"
+  passers            | "Atlético Paciente"  | "Short, patient passes through the middle"
+  hoofers            | "Northgate Athletic" | "Long balls forward, often given away"
 }
 
-fn style_of(team: Team) -> Style {
+fn style_of(team: MadeUpTeam) -> Style {
   match team {
     :wingers => Style { lane_appeal: [2.8, 1.4, 0.8, 0.6, 0.8], crossing: 14.0, directness: 1.7 }
     :passers => Style { lane_appeal: [0.6, 1.2, 1.3, 1.2, 0.6], reach: 17.0, looseness: 0.7 }
@@ -24,18 +24,18 @@ fn style_of(team: Team) -> Style {
   }
 }
 
-pub fn scout(team: Team, matches: Matches) -> Counts {
+pub fn scout(team: MadeUpTeam, count: MatchCount) -> Counts {
   var seen = Counts()
-  for one in play(team, matches) { seen.add(one) }
+  for one in play(team, count) { seen.add(one) }
   seen
 }
 
 // The same team always plays the same matches, so scouting another adds to the earlier ones.
-pub fn play(team: Team, matches: Matches) -> List<Counts> {
+pub fn play(team: MadeUpTeam, count: MatchCount) -> List<Counts> {
   habits = pitch.zones.map(zone => style_of(team).habit(zone))
   starts = style_of(team).starts()
   var rng = random.new(Int(team)), played = List<Counts>()
-  for _ in 0..matches { played.push(play_match(edit rng, habits, starts)) }
+  for _ in 0..count { played.push(play_match(edit rng, habits, starts)) }
   played
 }
 
@@ -66,6 +66,6 @@ fn pick_action(edit rng: random.Rng, habit: Habit) -> Event {
   :pass(pick_zone(edit rng, habit.passes))
 }
 
-fn pick_zone(edit rng: random.Rng, weights: [F64]) -> Zone {
-  rng.weighted(weights) else panic("no zone has any weight")
+fn pick_zone(edit rng: random.Rng, shares: [F64]) -> Zone {
+  rng.weighted(shares) else panic("no zone has any share")
 }

@@ -5,7 +5,7 @@ fn actions_in_lane(seen: Counts, lane: Int) -> Int {
 }
 
 test "every scouted possession ends in a shot or a loss" {
-  seen = scout(each(Team.wingers, Team.passers, Team.hoofers), 3)
+  seen = scout(each(MadeUpTeam.wingers, MadeUpTeam.passers, MadeUpTeam.hoofers), 3)
   expect seen.zones.sum(zone => Int(zone.starts)) == 300
   expect seen.zones.sum(zone => Int(zone.shots) + zone.losses) == 300
 }
@@ -35,9 +35,9 @@ fn per_pass(seen: Counts, measure: fn(Zone, Zone) -> F64) -> F64 {
 
 test "the passers play short and keep the ball, and the hoofers play long and give it away" {
   (team, meters, columns_gained, lost) = each(
-    (Team.passers, 14.9, 0.32, 0.1),
-    (Team.wingers, 17.6, 0.54, 0.156),
-    (Team.hoofers, 25.2, 1.11, 0.261),
+    (MadeUpTeam.passers, 14.9, 0.32, 0.1),
+    (MadeUpTeam.wingers, 17.6, 0.54, 0.156),
+    (MadeUpTeam.hoofers, 25.2, 1.11, 0.261),
   )
   seen = scout(team, 20)
   expect per_pass(seen, (from, to) => pitch.center(from).distance(pitch.center(to)))

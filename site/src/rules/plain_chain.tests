@@ -101,11 +101,14 @@ fn expect_same_step(step: Chances, plain: PlainStep) {
   }
 }
 
-fn expect_same_chain(team: Opponent, plan: Plan) {
-  chain = Chain(team, plan)
-  expect chain.starts == team.starts
+fn expect_same_chain(opponent: Opponent, plan: Plan) {
+  chain = Chain(opponent, plan)
+  expect chain.starts == opponent.starts
   for from in 0..40 {
-    expect_same_step(chain.steps[from], plain_step(team.habits[from], team.reading, plan, from))
+    expect_same_step(
+      chain.steps[from],
+      plain_step(opponent.habits[from], opponent.reading, plan, from),
+    )
     expect chain.shot_quality[from].is_near(plain_shot_quality(plan, from), 1e-12)
   }
 }
@@ -113,7 +116,7 @@ fn expect_same_chain(team: Opponent, plan: Plan) {
 // Generated plans may be sparse, so this puts every number to use on every run. Each zone takes its
 // turn at the nine kinds of paint and at none, and the strides leave it exposed by 1, 2 or 3.
 test "each tactic does what the plain version says, in every zone and with any points" {
-  team = Opponent(Counts(), each(Reading.rigid, Reading.slow, Reading.sharp, Reading.ruthless))
+  opponent = Opponent(Counts(), each(Reading.rigid, Reading.slow, Reading.sharp, Reading.ruthless))
   (turn, stride) = (each(0..10), each(1, 3, 7))
   var dabs = List<(Zone, Tactic)>()
   for zone in pitch.zones {
@@ -121,15 +124,15 @@ test "each tactic does what the plain version says, in every zone and with any p
     for _ in 0..(kind + 2) / 3 { dabs.push((zone, Tactic.all[kind % 3])) }
   }
 
-  expect_same_chain(team, plan_from(dabs))
+  expect_same_chain(opponent, plan_from(dabs))
 }
 
 test "so does any plan against a made-up team" (
-  team: made_up.Team,
+  scouted: made_up.MadeUpTeam,
   reading: Reading,
   dabs: [(Zone, Tactic)],
 ) {
-  expect_same_chain(Opponent(made_up.scout(team, 1), reading), plan_from(dabs))
+  expect_same_chain(Opponent(made_up.scout(scouted, 1), reading), plan_from(dabs))
 }
 
 test "so does any plan against any counts" (

@@ -14,24 +14,25 @@ pub const regular_pass = 0.02
 // often, or be regular for a typical team.
 const enough_sightings = 2
 
-fn is_regular(team: Opponent, from: Zone, to: Zone, typical: Habit) -> Bool {
-  team.habits[from].passes[to] >= regular_pass
-    and (team.seen.zones[from].passes[to] >= enough_sightings or typical.passes[to] >= regular_pass)
+fn is_regular(opponent: Opponent, from: Zone, to: Zone, typical: Habit) -> Bool {
+  opponent.habits[from].passes[to] >= regular_pass
+    and (opponent.seen.zones[from].passes[to] >= enough_sightings
+      or typical.passes[to] >= regular_pass)
 }
 
 // The shot is taken from the last stop. `chance` is that of this very route, goal included.
 pub data Route { stops: List<Zone>, chance: F64 }
 
 // This is Dijkstra's search, with chances that multiply in place of lengths that add.
-pub fn most_dangerous(team: Opponent, chain: Chain, start: Zone) -> Route {
+pub fn most_dangerous(opponent: Opponent, chain: Chain, start: Zone) -> Route {
   claim every i in 1..result.stops.size {
-    team.habits[result.stops[i - 1]].passes[result.stops[i]] >= 0.02
+    opponent.habits[result.stops[i - 1]].passes[result.stops[i]] >= 0.02
   }
 
   // No route rests on a pass that was seen only once, and that a typical team rarely plays.
   claim every i in 1..result.stops.size {
     (from, to) = (result.stops[i - 1], result.stops[i])
-    team.seen.zones[from].passes[to] >= 2 or style.typical.habit(from).passes[to] >= 0.02
+    opponent.seen.zones[from].passes[to] >= 2 or style.typical.habit(from).passes[to] >= 0.02
   }
 
   var reach = List.filled(pitch.zone_count, 0.0)
@@ -39,12 +40,12 @@ pub fn most_dangerous(team: Opponent, chain: Chain, start: Zone) -> Route {
   var unsettled = pitch.zones
   reach[start] = 1.0
   while unsettled.max_by(zone => reach[zone]) is some(from) {
-    invariant are_regular(team, passer)
+    invariant are_regular(opponent, passer)
 
     unsettled.retain(zone => zone != from)
     typical = style.typical.habit(from)
     for to in unsettled {
-      if not is_regular(team, from, to, typical) { continue }
+      if not is_regular(opponent, from, to, typical) { continue }
       through = reach[from] * fraction(chain.steps[from].passes[to])
       if through > reach[to] { (reach[to], passer[to]) = (through, from) }
     }
@@ -57,9 +58,9 @@ pub fn most_dangerous(team: Opponent, chain: Chain, start: Zone) -> Route {
   Route { stops: trace_back(passer, shooter), chance }
 }
 
-spec fn are_regular(team: Opponent, passer: [Zone?]) -> Bool {
+spec fn are_regular(opponent: Opponent, passer: [Zone?]) -> Bool {
   passer.size == pitch.zone_count and every to: Zone {
-    if passer[to] is some(from) { is_regular(team, from, to, style.typical.habit(from)) }
+    if passer[to] is some(from) { is_regular(opponent, from, to, style.typical.habit(from)) }
   }
 }
 

@@ -1,44 +1,44 @@
 import ./counts { Counts }
-import ./fixtures { counts_of, plan_from, plan_of, simple_team, zone }
+import ./fixtures { counts_of, plan_from, plan_of, simple_opponent, zone }
 import ./made_up
 import ./opponent { Opponent }
 import ./plan { Tactic }
 import ./style
 
-fn unopposed(team: Opponent, start: Str) -> Route {
-  most_dangerous(team, Chain(team, plan_of()), zone(start))
+fn unopposed(opponent: Opponent, start: Str) -> Route {
+  most_dangerous(opponent, Chain(opponent, plan_of()), zone(start))
 }
 
 test "the route goes straight to the only zone that shoots" {
-  route = unopposed(simple_team(:rigid), "A3")
+  route = unopposed(simple_opponent(:rigid), "A3")
   expect route.stops.map(pitch.name) == ["A3", "D3"]
   expect route.chance.is_near(0.4 * 0.4 * style.shot_quality(zone("D3")), 1e-12)
 }
 
 test "a route may be just a shot" {
-  expect unopposed(simple_team(:rigid), "D3").stops == [zone("D3")]
+  expect unopposed(simple_opponent(:rigid), "D3").stops == [zone("D3")]
 }
 
 test "a team that never shoots has no route" {
-  var team = simple_team(:rigid)
-  team.habits[zone("D3")] = team.habits[zone("A3")]
-  expect unopposed(team, "A1") == Route { stops: [0], chance: 0.0 }
+  var opponent = simple_opponent(:rigid)
+  opponent.habits[zone("D3")] = opponent.habits[zone("A3")]
+  expect unopposed(opponent, "A1") == Route { stops: [0], chance: 0.0 }
 }
 
 test "a freak pass is no part of a route, but a regular one is" {
-  var team = simple_team(:rigid)
-  team.habits[zone("H3")] = team.habits[zone("D3")]
-  team.habits[zone("A3")].passes[zone("H3")] = 0.019
-  expect unopposed(team, "A3").stops.map(pitch.name) == ["A3", "D3"]
-  team.habits[zone("A3")].passes[zone("H3")] = 0.02
-  expect unopposed(team, "A3").stops.map(pitch.name) == ["A3", "H3"]
+  var opponent = simple_opponent(:rigid)
+  opponent.habits[zone("H3")] = opponent.habits[zone("D3")]
+  opponent.habits[zone("A3")].passes[zone("H3")] = 0.019
+  expect unopposed(opponent, "A3").stops.map(pitch.name) == ["A3", "D3"]
+  opponent.habits[zone("A3")].passes[zone("H3")] = 0.02
+  expect unopposed(opponent, "A3").stops.map(pitch.name) == ["A3", "H3"]
 }
 
 // The zones that a route may pass to from one.
-fn allowed_passes(seen: Counts, team: Opponent, from: Zone) -> List<Zone> {
+fn allowed_passes(seen: Counts, opponent: Opponent, from: Zone) -> List<Zone> {
   typical = style.typical.habit(from)
   pitch.zones
-    .filter(to => team.habits[from].passes[to] >= 0.02)
+    .filter(to => opponent.habits[from].passes[to] >= 0.02)
     .filter(to => seen.zones[from].passes[to] >= 2 or typical.passes[to] >= 0.02)
 }
 
@@ -58,10 +58,10 @@ fn best_chances(allowed: [List<Zone>], chain: Chain) -> List<F64> {
 
 // Checks the route that's found against the slow search, and returns its chance.
 fn checked_chance(seen: Counts, dabs: [(Zone, Tactic)], start: Zone) -> F64 {
-  team = Opponent(seen, :sharp)
-  chain = Chain(team, plan_from(dabs))
-  allowed = pitch.zones.map(from => allowed_passes(seen, team, from))
-  Route { stops, chance } = most_dangerous(team, chain, start)
+  opponent = Opponent(seen, :sharp)
+  chain = Chain(opponent, plan_from(dabs))
+  allowed = pitch.zones.map(from => allowed_passes(seen, opponent, from))
+  Route { stops, chance } = most_dangerous(opponent, chain, start)
   var along_stops = chain.goal_chance(stops[stops.size - 1])
   for i in 1..stops.size {
     expect allowed[stops[i - 1]].has(stops[i])
@@ -74,7 +74,7 @@ fn checked_chance(seen: Counts, dabs: [(Zone, Tactic)], start: Zone) -> F64 {
 }
 
 test "no route is likelier to score than the one that's found" (
-  scouted: made_up.Team,
+  scouted: made_up.MadeUpTeam,
   dabs: [(Zone, Tactic)],
   start: Zone,
 ) {
@@ -101,10 +101,10 @@ test "there's no route from a zone whose only regular pass stays in it" {
 }
 
 test "a pass stays regular however much the plan puts them off it" {
-  var team = simple_team(:ruthless)
-  team.habits[zone("H3")] = team.habits[zone("D3")]
-  team.habits[zone("A3")].passes[zone("H3")] = 0.02
-  chain = Chain(team, plan_of(screen: "H3 H3 H3"))
+  var opponent = simple_opponent(:ruthless)
+  opponent.habits[zone("H3")] = opponent.habits[zone("D3")]
+  opponent.habits[zone("A3")].passes[zone("H3")] = 0.02
+  chain = Chain(opponent, plan_of(screen: "H3 H3 H3"))
   expect chain.steps[zone("A3")].passes[zone("H3")] < 20_000
-  expect most_dangerous(team, chain, zone("A3")).stops.map(pitch.name) == ["A3", "H3"]
+  expect most_dangerous(opponent, chain, zone("A3")).stops.map(pitch.name) == ["A3", "H3"]
 }

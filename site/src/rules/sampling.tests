@@ -1,4 +1,4 @@
-import ./fixtures { plan_of, simple_team, zone }
+import ./fixtures { plan_of, simple_opponent, zone }
 import ./forecast { Forecast }
 import ./made_up
 import ./opponent { Opponent }
@@ -23,7 +23,7 @@ test "sampled possessions end as often, and where, the forecast says" {
 
 // By hand: three points of screen in C3 cut out 1 − 0.94³ of the 40% of passes that go to D3.
 test "a sampled interception is at the screen, and a sampled tackle where the ball was" {
-  chain = Chain(simple_team(:rigid), plan_of(screen: "C3 C3 C3"))
+  chain = Chain(simple_opponent(:rigid), plan_of(screen: "C3 C3 C3"))
   var rng = random.new(1)
   actions = List.filled_by(20_000, _ => draw_action(chain, zone("A3"), edit rng))
   for (name, share) in [("C3", 0.0678), ("A3", 0.2)] {

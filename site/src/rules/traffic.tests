@@ -1,7 +1,7 @@
-import ./fixtures { plan_of, simple_team }
+import ./fixtures { plan_of, simple_opponent }
 
 test "every possession is either still moving or in the tally, and ends where its action says" {
-  chain = Chain(simple_team(:rigid), plan_of(screen: "C3 C3 C3"))
+  chain = Chain(simple_opponent(:rigid), plan_of(screen: "C3 C3 C3"))
   var moving = Traffic(7)
   for _ in 0..600 {
     moving.advance(chain, 0.1)
@@ -19,7 +19,7 @@ test "a tally has just the possessions that have begun and ended since it starte
   seed: u32,
   stretches: [u8],
 ) {
-  chain = Chain(simple_team(:rigid), plan_of())
+  chain = Chain(simple_opponent(:rigid), plan_of())
   var moving = Traffic(seed)
   for frames in stretches {
     moving.reset_tally()

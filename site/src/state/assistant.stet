@@ -12,9 +12,9 @@ pub action spend(aim: Aim) {
 
   @has_given_up = false
   gesture = plans.begin_gesture()
-  faced = copy scouting.team
+  faced = copy scouting.opponent
   loop {
-    dab = advice.best_dab(scouting.team, plans.open, aim) else break
+    dab = advice.best_dab(scouting.opponent, plans.open, aim) else break
     var changed = copy plans.open
     _ = changed.paint(dab.zone, dab.tactic)
     plans.set_plan(changed, gesture: gesture)
@@ -24,7 +24,7 @@ pub action spend(aim: Aim) {
     left_as = copy plans.book
     await sleep(80ms)
     await wait_for_her()
-    if plans.book != left_as or scouting.team != faced { return }
+    if plans.book != left_as or scouting.opponent != faced { return }
   }
 
   @has_given_up = plans.open.left() > 0
@@ -40,7 +40,7 @@ fn wait_for_her() {
 pub fn stop() { spend.stop() }
 
 task forget_giving_up {
-  restart on plans.book, scouting.team
+  restart on plans.book, scouting.opponent
 
   @has_given_up = false
 }

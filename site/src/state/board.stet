@@ -15,10 +15,10 @@ pub var ball = pitch.goal_kick_zone
 var pointed_at: Zone? = none
 
 pub live inspected = @pointed_at else @ball
-pub live analysis = Analysis(scouting.team, plans.open)
+pub live analysis = Analysis(scouting.opponent, plans.open)
 pub live cells = @map.cells(@analysis)
-pub live worst_route = route.most_dangerous(scouting.team, @analysis.planned.chain, @ball)
-pub live unpainted_route = route.most_dangerous(scouting.team, @analysis.unpainted.chain, @ball)
+pub live worst_route = route.most_dangerous(scouting.opponent, @analysis.planned.chain, @ball)
+pub live unpainted_route = route.most_dangerous(scouting.opponent, @analysis.unpainted.chain, @ball)
 
 pub fn show(chosen: HeatMap) { @map = chosen }
 pub fn place_ball(zone: Zone) { @ball = zone }

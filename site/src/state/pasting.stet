@@ -73,7 +73,7 @@ pub helper form() {
   pub live arrivals = @preview.arrivals(if @names_matches { "" } else { @match_name })
 
   // What the field for the team's name shows, which may be blank, and the team that this means.
-  pub live team_field: Text = @typed_name else suggested_name() else scouting.scouted?.name else ""
+  pub live team_field: Text = @typed_name else suggested_name() else scouting.own_team?.name else ""
   pub live team_name = scouting.team_name(@team_field)
 
   pub live warning = warning_for(@team_name, @arrivals)
@@ -106,7 +106,7 @@ pub helper form() {
   }
 
   pub fn fill_from_board() {
-    fill(count_sheet.write(scouting.seen), copy_of: scouting.scouted?.name)
+    fill(count_sheet.write(scouting.seen), copy_of: scouting.own_team?.name)
   }
 
   pub fn refuse_file() { @last_refusal = "That file isn't UTF-8 text." }

@@ -29,7 +29,7 @@ task play {
 
 // A tally is of one plan against one opponent.
 task start_tally_over {
-  restart on plans.open, scouting.team
+  restart on plans.open, scouting.opponent
 
   if edit @moving is some(balls) { balls.reset_tally() }
 }

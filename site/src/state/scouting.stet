@@ -4,7 +4,7 @@ import storage
 import unicode
 import widgets/toasts
 import ../rules/counts { Counts }
-import ../rules/made_up { Matches, Team }
+import ../rules/made_up { MatchCount, MadeUpTeam }
 import ../rules/opponent { Opponent, Reading }
 import ../rules/team { Arrival, Match, is_same_name }
 import ./teams
@@ -14,8 +14,8 @@ pub const usual_name = "Pasted opponent"
 pub data Pasted { name: Text, seen: Counts } where seen.fit_a_match()
 
 pub data Choice {
-  made_up_team: Team = :wingers,
-  matches: Matches = 6,
+  made_up_team: MadeUpTeam = :wingers,
+  matches: MatchCount = 6,
   reading: Reading = :sharp,
   // The name of one of her own teams, which is faced in place of the made-up one.
   scouted: Text? = none,
@@ -31,21 +31,25 @@ live saved = storage.slot("opponent", Choice {})
 pub live choice = @saved.value
 
 // Her own team, if one is on the board.
-pub live scouted = if @choice.scouted is some(name) { teams.named(name) } else { none }
+pub live own_team = if @choice.scouted is some(name) { teams.named(name) } else { none }
 
 // Harbor Wanderers takes the place of a team that has gone.
-pub live made_up_team: Team = if @choice.scouted is none { @choice.made_up_team } else { :wingers }
+pub live made_up_team: MadeUpTeam = if @choice.scouted is none {
+  @choice.made_up_team
+} else {
+  :wingers
+}
 
 pub live is_loading = teams.is_loading and (@choice.scouted is not none or @choice.faces_pasted)
-pub live title: Text = @scouted?.name else @made_up_team.title
-pub live is_weighted = @scouted?.is_weighted() else false
+pub live title: Text = @own_team?.name else @made_up_team.title
+pub live is_weighted = @own_team?.is_weighted() else false
 
 // What was recorded, in which each action counts once whatever its match's weight.
-pub live seen = @scouted?.total() else made_up.scout(@made_up_team, @choice.matches)
-pub live team = @scouted?.as_opponent(@choice.reading) else Opponent(@seen, @choice.reading)
+pub live seen = @own_team?.total() else made_up.scout(@made_up_team, @choice.matches)
+pub live opponent = @own_team?.as_opponent(@choice.reading) else Opponent(@seen, @choice.reading)
 
 // The matches that `seen` is the sum of.
-pub live ticked = @scouted?.ticked() else numbered(made_up.play(@made_up_team, @choice.matches))
+pub live ticked = @own_team?.ticked() else numbered(made_up.play(@made_up_team, @choice.matches))
 
 fn numbered(played: [Counts]) -> List<Match> {
   List.filled_by(played.size, at => Match { name: "Match {at + 1}", seen: played[at] })
@@ -59,7 +63,7 @@ task report_damage {
 }
 
 task report_no_teams {
-  run while teams.is_unavailable and @choice.scouted is not none and @scouted is none
+  run while teams.is_unavailable and @choice.scouted is not none and @own_team is none
 
   notice = "This browser wouldn't open your teams, so you're up against {@title}."
   toasts.show(notice, kind: :warning, duration: 0s)
@@ -88,10 +92,10 @@ pub fn team_name(typed: Str) -> Text {
 
 // A made-up team's name is in use too, unless one of hers had it before that was refused.
 pub fn is_made_up(name: Str) -> Bool {
-  teams.named(name) is none and Team.all.any(other => is_same_name(other.title, name))
+  teams.named(name) is none and MadeUpTeam.all.any(other => is_same_name(other.title, name))
 }
 
-pub fn face(made_up_team: Team) {
+pub fn face(made_up_team: MadeUpTeam) {
   @saved.change(it => (it.made_up_team, it.scouted, it.faces_pasted) = (made_up_team, none, false))
 }
 
@@ -108,5 +112,5 @@ pub fn rename(name: Str, typed: Str) -> Bool {
   true
 }
 
-pub fn set_matches(matches: Matches) { @saved.change(it => it.matches = matches) }
+pub fn set_matches(matches: MatchCount) { @saved.change(it => it.matches = matches) }
 pub fn set_reading(reading: Reading) { @saved.change(it => it.reading = reading) }

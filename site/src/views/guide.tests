@@ -12,8 +12,11 @@ with test_tabs
 
 // How much one plan takes off a measure of the chain, as the guide would write it.
 fn drop_in(painted: Plan, measure: fn(Chain) -> F64) -> Text {
-  team = Opponent(Counts(), :rigid)
-  figures.percent(1.0 - measure(Chain(team, painted)) / measure(Chain(team, plan_of())), places: 0)
+  opponent = Opponent(Counts(), :rigid)
+  figures.percent(
+    1.0 - measure(Chain(opponent, painted)) / measure(Chain(opponent, plan_of())),
+    places: 0,
+  )
 }
 
 fn passes(chain: Chain, from: Str, to: Str) -> F64 {

@@ -52,7 +52,7 @@ action delete(subject: Subject) {
   }
 
   // So that a later team of the same name doesn't take the board unasked.
-  if scouting.scouted is none { scouting.face(scouting.made_up_team) }
+  if scouting.own_team is none { scouting.face(scouting.made_up_team) }
 }
 
 pub view RenameDialog() {

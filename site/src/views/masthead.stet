@@ -1,6 +1,6 @@
 // The page's title, and the fixture: which plan is up against whom.
 import icons { Icon }
-import ../rules/made_up { Team }
+import ../rules/made_up { MadeUpTeam }
 import ../state/plans
 import ../state/scouting
 import ../state/teams
@@ -42,19 +42,19 @@ pub view Masthead() {
 const own = "own:"
 
 view OpponentPicker() {
-  live faced: Text = if scouting.scouted is some(team) {
+  live faced: Text = if scouting.own_team is some(team) {
     own + team.name
   } else {
     scouting.made_up_team.name
   }
 
   fn face(picked: Str) {
-    if Team.from_name(picked) is some(team) { scouting.face(team) }
+    if MadeUpTeam.from_name(picked) is some(team) { scouting.face(team) }
     if picked.strip_prefix(own) is some(name) { scouting.face_scouted(name) }
   }
 
   <select aria-label="Opponent" value={@faced} on.change={face(value)}>
-    for team in Team.all { <option value={team.name}>{team.title}</option> }
+    for team in MadeUpTeam.all { <option value={team.name}>{team.title}</option> }
     for team in teams.all key team.name { <option value={own + team.name}>{team.name}</option> }
   </select>
 }

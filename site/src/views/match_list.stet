@@ -3,18 +3,18 @@ import ../rules/team { Match, Team, Weight, max_weight }
 import ../state/teams
 import ./housekeeping { RenameAndDelete }
 
-pub view MatchList(scouted: Team) {
-  live ticks = scouted.ticked().size
+pub view MatchList(team: Team) {
+  live ticks = team.ticked().size
 
   <div>
-    <h3 id="matches-label">"Matches: {@ticks} of {scouted.matches.size} ticked"</h3>
+    <h3 id="matches-label">"Matches: {@ticks} of {team.matches.size} ticked"</h3>
     <ul id="matches" aria-labelledby="matches-label" tabindex="-1">
-      for one in scouted.matches key one.name {
-        <MatchRow team_name={scouted.name} one={one} is_last_tick={one.is_ticked and @ticks == 1}/>
+      for one in team.matches key one.name {
+        <MatchRow team_name={team.name} one={one} is_last_tick={one.is_ticked and @ticks == 1}/>
       }
     </ul>
   </div>
-  for warning in scouted.gaps() {
+  for warning in team.gaps() {
     <p class="alert warning shortfall" role="status">{warning}</p>
   }
 }

@@ -1,6 +1,6 @@
 // Who the opponent is, how well we know them, and how they react to what's painted.
 import ../rules/figures
-import ../rules/made_up { Matches }
+import ../rules/made_up { MatchCount }
 import ../rules/opponent { Reading }
 import ../rules/pitch
 import ../state/board
@@ -14,7 +14,7 @@ pub view OpponentPanel() {
       <hgroup>
         <h2>{scouting.title}</h2>
         <p>
-          if scouting.scouted is none {
+          if scouting.own_team is none {
             "Made up. {scouting.made_up_team.summary}."
           } else if scouting.is_weighted {
             "The ticked matches, weighted."
@@ -23,7 +23,7 @@ pub view OpponentPanel() {
           }
         </p>
       </hgroup>
-      if scouting.scouted is some(scouted) { <RenameAndDelete team_name={scouted.name}/> }
+      if scouting.own_team is some(team) { <RenameAndDelete team_name={team.name}/> }
     </header>
     <div>
       <h3 id="reading-label">"They avoid guarded options"</h3>
@@ -39,8 +39,8 @@ pub view OpponentPanel() {
         }
       </div>
     </div>
-    if scouting.scouted is some(scouted) {
-      <MatchList key={scouted.name} scouted={scouted}/>
+    if scouting.own_team is some(team) {
+      <MatchList key={team.name} team={team}/>
     } else {
       <div>
         <h3>"Matches scouted: {scouting.choice.matches}"</h3>
@@ -50,7 +50,7 @@ pub view OpponentPanel() {
           min="1"
           max={made_up.max_matches}
           value={Int(scouting.choice.matches)}
-          on.input={if Matches.of(value) is some(matches) { scouting.set_matches(matches) }}
+          on.input={if MatchCount.of(value) is some(matches) { scouting.set_matches(matches) }}
         />
       </div>
     }

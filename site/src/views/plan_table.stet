@@ -37,7 +37,7 @@ fn rows_of(compared: Comparison) -> List<Row> {
 }
 
 pub view PlanTable() {
-  live rows = rows_of(Comparison(scouting.team, plans.book.entries))
+  live rows = rows_of(Comparison(scouting.opponent, plans.book.entries))
   live columns = [
     data_table.column("name", "Plan"),
     data_table.column("effort", "Effort", width: 96, numeric: true),
