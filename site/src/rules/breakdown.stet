@@ -1,5 +1,5 @@
 // Every plan against each match alone. A season of that is too slow to do at each dab of paint, so
-// it's worked out a trial at a time, and what's still wanted is kept.
+// it's worked out a share at a time, and what's still wanted is kept.
 import ./comparison { outcome_against, relative_change }
 import ./counts { Counts }
 import ./figures
@@ -13,7 +13,7 @@ spec fn share_alone(seen: Counts, reading: Reading, plan: Plan) -> F64 {
 }
 
 // One match as an opponent, and the plans that have been tried against it.
-type Trials {
+type GridRow {
   seen: Counts,
   reading: Reading,
   opponent: Opponent,
@@ -24,16 +24,16 @@ type Trials {
   claim identical(@unpainted, outcome_against(@opponent, Plan(0)).goal)
   claim every (plan, share) in @tried { identical(share, share_alone(@seen, @reading, plan)) }
 
-fn Trials.new(seen: Counts, reading: Reading) -> Trials {
+fn GridRow.new(seen: Counts, reading: Reading) -> GridRow {
   opponent = Opponent(seen, reading)
-  Trials { seen, reading, unpainted: outcome_against(opponent, Plan(0)).goal, opponent, tried: [] }
+  GridRow { seen, reading, unpainted: outcome_against(opponent, Plan(0)).goal, opponent, tried: [] }
 }
 
-fn Trials.is_of(self, seen: Counts, reading: Reading) -> Bool {
+fn GridRow.is_of(self, seen: Counts, reading: Reading) -> Bool {
   @reading == reading and @seen == seen
 }
 
-fn Trials.share_of(self, wanted: Plan) -> F64? {
+fn GridRow.share_of(self, wanted: Plan) -> F64? {
   for (plan, share) in @tried {
     if plan == wanted { return share }
   }
@@ -41,21 +41,21 @@ fn Trials.share_of(self, wanted: Plan) -> F64? {
   none
 }
 
-fn Trials.try_plan(edit self, plan: Plan, wanted: [Plan]) {
+fn GridRow.try_plan(edit self, plan: Plan, wanted: [Plan]) {
   @tried.retain(((earlier, _)) => wanted.has(earlier))
   @tried.push((plan, -relative_change(@unpainted, outcome_against(@opponent, plan).goal)))
 }
 
-pub type Breakdown { known: List<Trials> = [] }
+pub type Breakdown { known: List<GridRow> = [] }
 
 pub fn Breakdown.new() -> Breakdown { Breakdown {} }
 
 // Takes one step toward knowing every share. Returns false if there's none left to take.
 pub fn Breakdown.advance(edit self, matches: [Counts], reading: Reading, plans: [Plan]) -> Bool {
   for seen in matches {
-    at = @known.find_where(trials => trials.is_of(seen, reading)) else {
-      @known.retain(trials => matches.any(other => trials.is_of(other, reading)))
-      @known.push(Trials(seen, reading))
+    at = @known.find_where(row => row.is_of(seen, reading)) else {
+      @known.retain(row => matches.any(other => row.is_of(other, reading)))
+      @known.push(GridRow(seen, reading))
       return true
     }
 
@@ -76,9 +76,9 @@ pub fn Breakdown.shares(self, seen: Counts, reading: Reading, plans: [Plan]) -> 
     if found is some(share) { identical(share, share_alone(seen, reading, plans[at])) }
   }
 
-  trials = @known.first_where(other => other.is_of(seen, reading))
+  row = @known.first_where(other => other.is_of(seen, reading))
     else return List.filled(plans.size, none)
-  plans.map(plan => trials.share_of(plan))
+  plans.map(plan => row.share_of(plan))
 }
 
 // Marks the highest figure that a row shows, ties included. There's no telling until all are known.

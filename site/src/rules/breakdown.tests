@@ -34,7 +34,7 @@ test "each row is what the comparison gives for that match alone, and only what'
       expect known.shares(seen, reading, plans) == compared.trials.map(one => some(one.prevented))
     }
 
-    expect known.known.size == 2 and known.known.all(trials => trials.tried.size == 2)
+    expect known.known.size == 2 and known.known.all(row => row.tried.size == 2)
   }
 }
 

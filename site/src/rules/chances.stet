@@ -8,9 +8,9 @@ pub type Chance = Int where 0 <= it <= certain
 
 // The play in a zone is first shared out in billionths, so that a rare pass isn't rounded away.
 pub const whole_play = 1_000_000_000
-const weight_per_chance = whole_play / certain
+const portion_per_chance = whole_play / certain
 
-pub type Weight = Int where 0 <= it <= whole_play
+pub type Portion = Int where 0 <= it <= whole_play
 
 // A turnover is an interception in any zone, or the ball's loss in this one, here called a tackle.
 pub type Chances {
@@ -25,25 +25,32 @@ pub type Chances {
   // The ball can be lost in any zone, so no possession goes round forever.
   claim @tackle > 0
 
-pub data Weights { passes: List<Weight>, shot: Weight, interceptions: List<Weight>, tackle: Weight }
-  where passes.size == zone_count and interceptions.size == zone_count and tackle > 0
+pub data Portions {
+  passes: List<Portion>,
+  shot: Portion,
+  interceptions: List<Portion>,
+  tackle: Portion,
+} where passes.size == zone_count and interceptions.size == zone_count and tackle > 0
 
-// Rounds each weight down to a millionth. The tackle gets what the other 81 lose by that, no more.
-pub fn Chances.new(weights: Weights) -> Chances {
-  // Whoever makes the weights has to prove that no share of the play was lost or counted twice.
-  proved require weights.passes.sum() + weights.shot + weights.interceptions.sum() + weights.tackle
+// Rounds each portion down to a millionth. The tackle gets what the other 81 lose by that, no more.
+pub fn Chances.new(portions: Portions) -> Chances {
+  // Whoever makes the portions has to prove that no share of the play was lost or counted twice.
+  proved require portions.passes.sum()
+      + portions.shot
+      + portions.interceptions.sum()
+      + portions.tackle
     == whole_play
-  claim result.shot == weights.shot / 1000
+  claim result.shot == portions.shot / 1000
   claim every zone in 0..zone_count {
-    result.passes[zone] == weights.passes[zone] / 1000
-      and result.interceptions[zone] == weights.interceptions[zone] / 1000
+    result.passes[zone] == portions.passes[zone] / 1000
+      and result.interceptions[zone] == portions.interceptions[zone] / 1000
   }
 
-  claim 0 <= result.tackle * 1000 - weights.tackle < 81_000
+  claim 0 <= result.tackle * 1000 - portions.tackle < 81_000
 
-  passes = rounded_down(weights.passes)
-  shot = weights.shot / weight_per_chance
-  interceptions = rounded_down(weights.interceptions)
+  passes = rounded_down(portions.passes)
+  shot = portions.shot / portion_per_chance
+  interceptions = rounded_down(portions.interceptions)
   Chances {
     passes,
     shot,
@@ -52,33 +59,33 @@ pub fn Chances.new(weights: Weights) -> Chances {
   }
 }
 
-fn rounded_down(weights: [Weight]) -> List<Chance> {
-  claim result.size == weights.size
-  claim every i in 0..weights.size { result[i] == weights[i] / 1000 }
-  claim 0 <= weights.sum() - result.sum() * 1000 <= 999 * weights.size
+fn rounded_down(portions: [Portion]) -> List<Chance> {
+  claim result.size == portions.size
+  claim every i in 0..portions.size { result[i] == portions[i] / 1000 }
+  claim 0 <= portions.sum() - result.sum() * 1000 <= 999 * portions.size
 
   var found = List<Chance>()
-  for weight in weights { found.push(weight / weight_per_chance) }
+  for portion in portions { found.push(portion / portion_per_chance) }
 
   found
 }
 
-// A fraction of a weight, to the nearest billionth. Nothing can take more of the play than there
+// A fraction of a portion, to the nearest billionth. Nothing can take more of the play than there
 // is.
-pub fn part_of(whole: Weight, share: F64) -> Weight {
+pub fn part_of(whole: Portion, share: F64) -> Portion {
   claim result <= whole
 
   (F64(whole) * share).round().to_int(low: 0, high: whole) else panic("a share isn't from 0 to 1")
 }
 
-// Divides a weight in proportion to some appeals, of which one at least is above zero. It's the
+// Divides a portion in proportion to some appeals, of which one at least is above zero. It's the
 // running total that's rounded, so the errors don't add up.
-pub fn divide_among(whole: Weight, appeals: [F64]) -> List<Weight> {
+pub fn divide_among(whole: Portion, appeals: [F64]) -> List<Portion> {
   proved require appeals.size > 0
   claim result.size == appeals.size and result.sum() == whole
 
   total = appeals.sum()
-  var parts = List<Weight>(), given = 0, so_far = 0.0
+  var parts = List<Portion>(), given = 0, so_far = 0.0
   for appeal in appeals[..appeals.size - 1] {
     so_far += appeal
     due = part_of(whole, so_far / total)

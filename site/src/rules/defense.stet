@@ -1,6 +1,6 @@
 // How a plan changes what the opponent does. This builds the Markov chain, whose states are the
 // zones, and in which a shot or a turnover ends the possession.
-import ./chances { Chances, Weight, Weights, divide_among, part_of, whole_play }
+import ./chances { Chances, Portion, Portions, divide_among, part_of, whole_play }
 import ./opponent { Opponent }
 import ./pitch { Zone }
 import ./plan { Plan, Tactic }
@@ -35,7 +35,7 @@ pub data Chain { steps: List<Chances>, shot_quality: List<F64>, starts: List<F64
 pub fn Chain.new(opponent: Opponent, plan: Plan) -> Chain {
   covers = pitch.zones.map(zone => cover_of(plan, zone, opponent.reading.strength))
   Chain {
-    steps: pitch.zones.map(zone => Chances(weigh_options(opponent.habits[zone], zone, covers))),
+    steps: pitch.zones.map(zone => Chances(share_out(opponent.habits[zone], zone, covers))),
     shot_quality: pitch.zones.map(
       zone => style.shot_quality(zone) * covers[zone].on_ball.shot_quality
     ),
@@ -98,7 +98,7 @@ fn pressure_on_ball(stood_off: Int, exposed: Int) -> Pressure {
 
 // Floats say how large a part each outcome takes, but the parts are whole numbers. That lets the
 // prover see that they make up the whole play, which Chances requires.
-fn weigh_options(habit: Habit, from: Zone, covers: [Cover]) -> Weights {
+fn share_out(habit: Habit, from: Zone, covers: [Cover]) -> Portions {
   here = covers[from]
   lost = here.press_wins + (1.0 - here.press_wins) * habit.loss * here.on_ball.losses
   tackle = max(part_of(whole_play, lost), 1)
@@ -109,7 +109,7 @@ fn weigh_options(habit: Habit, from: Zone, covers: [Cover]) -> Weights {
   appeals = pitch.zones.map(to => habit.passes[to] * pass_appeal(from, to, covers))
   var passes = divide_among(kept - shot, appeals)
   interceptions = intercept(edit passes, from, covers)
-  Weights { passes, shot, interceptions, tackle }
+  Portions { passes, shot, interceptions, tackle }
 }
 
 fn pass_appeal(from: Zone, to: Zone, covers: [Cover]) -> F64 {
@@ -120,7 +120,7 @@ fn pass_appeal(from: Zone, to: Zone, covers: [Cover]) -> F64 {
 }
 
 // Runs each pass by the screens on its way, and returns how much is cut out in each zone.
-fn intercept(edit passes: List<Weight>, from: Zone, covers: [Cover]) -> List<Weight> {
+fn intercept(edit passes: List<Portion>, from: Zone, covers: [Cover]) -> List<Portion> {
   proved require passes.size == pitch.zone_count and passes.sum() <= whole_play
   claim passes.size == pitch.zone_count and result.size == pitch.zone_count
   claim passes.sum() + result.sum() == old passes.sum()
@@ -128,7 +128,7 @@ fn intercept(edit passes: List<Weight>, from: Zone, covers: [Cover]) -> List<Wei
   // A screen never completes a pass that wasn't played.
   claim every to: Zone { passes[to] <= old passes[to] }
 
-  var cut_out: List<Weight> = List.filled(pitch.zone_count, 0)
+  var cut_out: List<Portion> = List.filled(pitch.zone_count, 0)
   for to in pitch.zones {
     for zone in pitch.between(from, to) + [to] {
       gets_by = part_of(passes[to], covers[zone].lets_by)

@@ -57,16 +57,16 @@ pub fn shot_quality(zone: Zone) -> F64 { 0.4 * (-meters_to_goal(zone) / 11.0).ex
 
 // The share of possessions that begin in each zone. Goal kicks add to one of them.
 pub fn Style.starts(self) -> List<F64> {
-  weights = pitch.zones.map(zone => {
+  amounts = pitch.zones.map(zone => {
     goal_kicks = if zone == pitch.goal_kick_zone { 10.0 } else { 0.0 }
     starts_by_column[pitch.column(zone)] * @lane_appeal[pitch.lane(zone)] + goal_kicks
   })
 
-  scaled_to(1.0, weights)
+  scaled_to(1.0, amounts)
 }
 
-// Scales weights, of which one at least is above zero, so that they add up to the total.
-pub fn scaled_to(total: F64, weights: [F64]) -> List<F64> {
-  factor = total / weights.sum()
-  weights.map(weight => weight * factor)
+// Scales amounts, of which one at least is above zero, so that they add up to the total.
+pub fn scaled_to(total: F64, amounts: [F64]) -> List<F64> {
+  factor = total / amounts.sum()
+  amounts.map(amount => amount * factor)
 }
