@@ -8,6 +8,7 @@ import ./counts { Counts, Event }
 import ./event_header { Header }
 import ./frame { Frame }
 import ./mistake { Mistake }
+import ./names { is_same_name }
 import ./pitch { Point, Zone }
 import ./team { Arrival }
 
@@ -33,7 +34,7 @@ type Names { spelled: List<Text> = [], positions: Map<Text, Int> = Map() }
 fn Names.position_of(edit self, cell: Str) -> Int {
   // Most cells are spelled as an earlier one was, which saves working out their keys.
   if @positions.get(cell) is some(known) { return known }
-  at = @spelled.find_where(name => team.is_same_name(name, cell)) else @spelled.size
+  at = @spelled.find_where(name => is_same_name(name, cell)) else @spelled.size
   if at == @spelled.size { @spelled.push(cell) }
   @positions[cell] = at
   at
@@ -155,7 +156,7 @@ data Progress { seen: Counts, has_ball: Bool = false }
 
 // In a sheet that names no teams, the one to pick is blank.
 pub fn Events.count(self, picked: Str, frame: Frame) -> Counted fails Mistake {
-  own = @team_names.find_where(name => team.is_same_name(name, picked))
+  own = @team_names.find_where(name => is_same_name(name, picked))
   var matches = Map<Int, Progress>(), failures = Map<Text, Failure>(), skipped = 0
   for row in @rows {
     if row.team != own { continue }

@@ -3,6 +3,7 @@ import json { Json }
 import unicode { name_key }
 import ./counts { Counts, Event }
 import ./figures
+import ./names { is_same_name }
 import ./opponent { Opponent, Reading }
 import ./pitch { Zone }
 
@@ -27,8 +28,6 @@ pub type Team { pub readonly name: Text, pub readonly matches: List<Match> }
   claim any one in @matches { one.is_ticked }
   // No match is there twice.
   claim are_distinct(@matches)
-
-pub fn is_same_name(a: Str, b: Str) -> Bool { name_key(a) == name_key(b) }
 
 spec fn are_distinct(matches: [Match]) -> Bool {
   every later in 0..matches.size {

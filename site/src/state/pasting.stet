@@ -6,8 +6,10 @@ import ../rules/count_sheet
 import ../rules/draft { Draft }
 import ../rules/figures
 import ../rules/frame { Frame, Scale, Side }
+import ../rules/names
 import ../rules/sheet { Sheet }
 import ../rules/team { Arrival }
+import ./choice
 import ./scouting
 import ./teams
 
@@ -74,7 +76,7 @@ pub helper form() {
 
   // What the field for the team's name shows, which may be blank, and the team that this means.
   pub live team_field: Text = @typed_name else suggested_name() else scouting.own_team?.name else ""
-  pub live team_name = scouting.team_name(@team_field)
+  pub live team_name = names.for_team(@team_field)
 
   pub live warning = warning_for(@team_name, @arrivals)
 
@@ -128,7 +130,7 @@ pub helper form() {
     // The name that's suggested for a copy changes as soon as it's in use.
     name = copy @team_name
     teams.add(name, @arrivals)
-    scouting.face_scouted(name)
+    choice.face(:own(name))
 
     // Otherwise the next match's rows would be pasted after these, and would replace this one.
     (@draft, @typed_name, @match_name) = (Draft {}, none, "")

@@ -1,8 +1,9 @@
 // The analyst's own teams, which are saved in the browser.
 import storage
 import widgets/toasts
+import ../rules/names { is_same_name }
 import ../rules/shelf { Filed }
-import ../rules/team { Arrival, Team, Weight, is_same_name }
+import ../rules/team { Arrival, Team, Weight }
 
 const saved_name = "matches"
 

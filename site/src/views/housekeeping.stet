@@ -47,12 +47,9 @@ action delete(subject: Subject) {
   )
   if not is_sure { return }
   match subject.match_name {
-    some(name) => teams.remove_match(subject.team_name, name)
-    none => teams.remove(subject.team_name)
+    some(name) => scouting.remove_match(subject.team_name, name)
+    none => scouting.remove_team(subject.team_name)
   }
-
-  // So that a later team of the same name doesn't take the board unasked.
-  if scouting.own_team is none { scouting.face(scouting.made_up_team) }
 }
 
 pub view RenameDialog() {
@@ -66,7 +63,7 @@ view RenameForm(subject: Subject) {
   fn submit() {
     @is_refused = not match subject.match_name {
       some(name) => teams.rename_match(subject.team_name, name, @typed)
-      none => scouting.rename(subject.team_name, @typed)
+      none => scouting.rename_team(subject.team_name, @typed)
     }
 
     if not @is_refused { @renaming = none }

@@ -1,6 +1,7 @@
 // The page's title, and the fixture: which plan is up against whom.
 import icons { Icon }
 import ../rules/made_up { MadeUpTeam }
+import ../state/choice
 import ../state/plans
 import ../state/scouting
 import ../state/teams
@@ -49,8 +50,8 @@ view OpponentPicker() {
   }
 
   fn face(picked: Str) {
-    if MadeUpTeam.from_name(picked) is some(team) { scouting.face(team) }
-    if picked.strip_prefix(own) is some(name) { scouting.face_scouted(name) }
+    if MadeUpTeam.from_name(picked) is some(team) { choice.face(:made_up(team)) }
+    if picked.strip_prefix(own) is some(name) { choice.face(:own(name)) }
   }
 
   <select aria-label="Opponent" value={@faced} on.change={face(value)}>

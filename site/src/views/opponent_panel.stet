@@ -4,6 +4,7 @@ import ../rules/made_up { MatchCount }
 import ../rules/opponent { Reading }
 import ../rules/pitch
 import ../state/board
+import ../state/choice
 import ../state/scouting
 import ./housekeeping { RenameAndDelete }
 import ./match_list { MatchList }
@@ -31,8 +32,8 @@ pub view OpponentPanel() {
         for reading in Reading.all {
           <button
             class="small"
-            aria-pressed={reading == scouting.choice.reading}
-            on.click={scouting.set_reading(reading)}
+            aria-pressed={reading == choice.reading}
+            on.click={choice.set_reading(reading)}
           >
             {reading.label}
           </button>
@@ -43,14 +44,14 @@ pub view OpponentPanel() {
       <MatchList key={team.name} team={team}/>
     } else {
       <div>
-        <h3>"Matches scouted: {scouting.choice.matches}"</h3>
+        <h3>"Matches scouted: {choice.match_count}"</h3>
         <input
           type="range"
           aria-label="Matches scouted"
           min="1"
           max={made_up.max_matches}
-          value={Int(scouting.choice.matches)}
-          on.input={if MatchCount.of(value) is some(matches) { scouting.set_matches(matches) }}
+          value={Int(choice.match_count)}
+          on.input={if MatchCount.of(value) is some(count) { choice.set_match_count(count) }}
         />
       </div>
     }

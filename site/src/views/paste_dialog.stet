@@ -5,6 +5,7 @@ import uploads
 import widgets/combobox
 import widgets/dialog
 import ../rules/frame { Scale, Side }
+import ../rules/names
 import ../state/pasting
 import ../state/scouting
 import ../state/teams
@@ -110,7 +111,7 @@ view TeamName(text: Str) {
     "Team name"
     <combobox.Combobox
       maxlength="40"
-      placeholder={scouting.usual_name}
+      placeholder={names.usual_team_name}
       text={text}
       options={@known}
       no_options=""
