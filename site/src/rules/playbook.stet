@@ -1,5 +1,6 @@
 // An analyst's named plans, one of which is open on the board.
 import json { Json }
+import ./names
 import ./plan { Plan }
 
 pub data Entry { name: Text, plan: Plan }
@@ -122,11 +123,5 @@ pub fn Playbook.remove(edit self, position: Int) {
 fn unused_name(entries: [Entry], wanted: Str) -> Text {
   claim every entry in entries { entry.name != result }
 
-  var name: Text = wanted, number = 1
-  while entries.any(entry => entry.name == name) {
-    number += 1
-    name = "{wanted} {number}"
-  }
-
-  name
+  names.first_unused(wanted, wanted, name => entries.any(entry => entry.name == name))
 }

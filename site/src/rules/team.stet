@@ -250,7 +250,7 @@ pub fn Team.rename_match(edit self, at: Int, typed: Str) -> Bool {
 
   var others = @matches.map(one => one.name)
   _ = others.remove(at)
-  name = name_or_unused(typed, others)
+  name = names.for_match(typed, others)
   if @position_of(name) is some(holder) and holder != at { return false }
   @matches[at].name = name
   true
@@ -264,17 +264,17 @@ pub fn names_for(team: Team?, arrivals: [Arrival]) -> List<Text> {
   claim result.size == arrivals.size
   claim every at, name in result { is_given_or_unused(name, arrivals[at], team) }
 
-  var taken = arrivals.map(arrival => arrival.name), names = List<Text>()
+  var taken = arrivals.map(arrival => arrival.name), given = List<Text>()
   if team is some(known) { taken.append(known.matches.map(one => one.name)) }
   for done, arrival in arrivals {
-    invariant names.size == done
+    invariant given.size == done
 
-    name = name_or_unused(arrival.name, taken)
+    name = names.for_match(arrival.name, taken)
     taken.push(copy name)
-    names.push(name)
+    given.push(name)
   }
 
-  names
+  given
 }
 
 spec fn is_given_or_unused(name: Str, arrival: Arrival, team: Team?) -> Bool {
@@ -284,32 +284,6 @@ spec fn is_given_or_unused(name: Str, arrival: Arrival, team: Team?) -> Bool {
     } else {
       true
     }
-}
-
-fn name_or_unused(typed: Str, taken: [Text]) -> Text {
-  claim if unicode.trim(typed).is_empty() {
-    every other in taken { not is_same_name(other, result) }
-  } else {
-    result == unicode.trim(typed)
-  }
-
-  if not unicode.trim(typed).is_empty() { return unicode.trim(typed) }
-  var number = 1
-  while taken.any(other => is_same_name(other, "Match {number}")) { number += 1 }
-  "Match {number}"
-}
-
-// The first of "Rovers copy", "Rovers copy 2" and so on that none of her teams has.
-pub fn name_for_copy(name: Str, teams: [Team]) -> Text {
-  claim every other in teams { not is_same_name(other.name, result) }
-
-  var offered = "{name} copy", number = 1
-  while teams.any(other => is_same_name(other.name, offered)) {
-    number += 1
-    offered = "{name} copy {number}"
-  }
-
-  offered
 }
 
 // The names of the matches that a sheet would replace, which she has to be warned of.

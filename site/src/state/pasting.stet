@@ -88,7 +88,7 @@ pub helper form() {
   // Counts that came from her team would be counted twice if they were added to it.
   fn suggested_name() -> Text? {
     if @sheet is :events(_) { return @picked_team }
-    team.name_for_copy(try @draft.copy_of, teams.all)
+    draft.name_for_copy(try @draft.copy_of, teams.all)
   }
 
   task forget_refusal {
