@@ -4,13 +4,13 @@
 //     Home,Riverside,pass,6,40,30,16,complete
 import csv
 import unicode
+import ./arrival { Arrival }
 import ./counts { Counts, Event }
 import ./event_header { Header }
 import ./frame { Frame }
 import ./mistake { Mistake }
 import ./names { is_same_name }
 import ./pitch { Point, Zone }
-import ./team { Arrival }
 
 const completed: List<Text> = [
   "", "na", "complete", "completed", "success", "successful", "true", "1",

@@ -1,10 +1,10 @@
 // Whatever has been pasted, which is read as she types so that she can see what it would add.
+import ./arrival { Arrival }
 import ./count_sheet
 import ./counts { Counts }
 import ./event_sheet { Counted, Events }
 import ./frame { Frame }
 import ./mistake { Mistake }
-import ./team { Arrival }
 
 pub type Sheet = counts(Counts) | events(Events) | unread(Mistake)
 

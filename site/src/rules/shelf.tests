@@ -1,9 +1,9 @@
+import ./arrival { Arrival }
 import ./fixtures { counts_of }
-import ./team { Arrival }
 
 fn team_of(name: Str, matches: [Str]) -> Team {
   seen = counts_of([("A1", :loss, 3)])
-  team.with_arrivals(none, name, matches.map(called => Arrival { name: called, seen }))
+  arrival.with_arrivals(none, name, matches.map(called => Arrival { name: called, seen }))
 }
 
 test "teams come back as they were, whatever order their records are in and whatever their names" {

@@ -2,7 +2,6 @@
 import json { Json }
 import unicode { name_key }
 import ./counts { Counts, Event }
-import ./figures
 import ./names { is_same_name }
 import ./opponent { Opponent, Reading }
 import ./pitch { Zone }
@@ -33,6 +32,10 @@ spec fn are_distinct(matches: [Match]) -> Bool {
   every later in 0..matches.size {
     every earlier in 0..later { not is_same_name(matches[earlier].name, matches[later].name) }
   }
+}
+
+pub fn Team.new(name: Str, match_name: Str, seen: Counts) -> Team {
+  Team { name, matches: [Match { name: match_name, seen }] }
 }
 
 // Returns none if there are no matches. Two with one name are a mistake of the caller's.
@@ -139,32 +142,6 @@ pub fn Team.as_opponent(self, reading: Reading) -> Opponent {
   Opponent { ..Opponent(weighted, reading), seen }
 }
 
-// A typical rate is assumed only if no ticked match has any, so one that has none dilutes the rest.
-pub fn Team.gaps(self) -> List<Text> {
-  (no_shots, no_losses) = (@lacking(Counts.has_shots), @lacking(Counts.has_losses))
-  var warnings = List<Text>()
-  if not no_shots.is_empty() and no_shots == no_losses {
-    return ["{having(no_shots)} no shots and no turnovers, so both rates will be too low."]
-  }
-
-  for (names, kind) in [(no_shots, "shots"), (no_losses, "turnovers")] {
-    if not names.is_empty() {
-      warnings.push("{having(names)} no {kind}, so the rate of {kind} will be too low.")
-    }
-  }
-
-  warnings
-}
-
-fn Team.lacking(self, has_some: fn(Counts) -> Bool) -> List<Text> {
-  if not @ticked().any(one => has_some(one.seen)) { return [] }
-  @ticked().filter(one => not has_some(one.seen)).map(one => one.name)
-}
-
-fn having(names: [Text]) -> Text {
-  "{figures.listed(names)} {if names.size == 1 { "has" } else { "have" }}"
-}
-
 // Adds a match, or replaces the counts of the one that has its name. Either way it's ticked.
 pub fn Team.put(edit self, name: Str, seen: Counts) {
   spec before = old @matches
@@ -187,7 +164,7 @@ pub fn Team.put(edit self, name: Str, seen: Counts) {
   }
 }
 
-spec fn keeps_weights(before: [Match], after: [Match]) -> Bool {
+pub spec fn keeps_weights(before: [Match], after: [Match]) -> Bool {
   every at, one in after {
     one.weight == if at < before.size { before[at].weight } else { 1 }
   }
@@ -254,68 +231,4 @@ pub fn Team.rename_match(edit self, at: Int, typed: Str) -> Bool {
   if @position_of(name) is some(holder) and holder != at { return false }
   @matches[at].name = name
   true
-}
-
-// A match that's been read from a sheet. Its name may be blank.
-pub data Arrival { name: Text, seen: Counts }
-
-// The names that a sheet's matches will have in a team, which may be new.
-pub fn names_for(team: Team?, arrivals: [Arrival]) -> List<Text> {
-  claim result.size == arrivals.size
-  claim every at, name in result { is_given_or_unused(name, arrivals[at], team) }
-
-  var taken = arrivals.map(arrival => arrival.name), given = List<Text>()
-  if team is some(known) { taken.append(known.matches.map(one => one.name)) }
-  for done, arrival in arrivals {
-    invariant given.size == done
-
-    name = names.for_match(arrival.name, taken)
-    taken.push(copy name)
-    given.push(name)
-  }
-
-  given
-}
-
-spec fn is_given_or_unused(name: Str, arrival: Arrival, team: Team?) -> Bool {
-  name == unicode.trim(arrival.name)
-    or if team is some(known) {
-      every one in known.matches { not is_same_name(one.name, name) }
-    } else {
-      true
-    }
-}
-
-// The names of the matches that a sheet would replace, which she has to be warned of.
-pub fn Team.replaced_by(self, arrivals: [Arrival]) -> List<Text> {
-  claim every one in @matches {
-    result.has(one.name)
-      == any arrival in arrivals { is_same_name(one.name, unicode.trim(arrival.name)) }
-  }
-
-  arrivals
-    .filter_map(arrival => @position_of(unicode.trim(arrival.name)))
-    .map(at => @matches[at].name)
-}
-
-// Adds a sheet's matches to a team, or to a new one that has this name.
-pub fn with_arrivals(team: Team?, name: Str, arrivals: [Arrival]) -> Team {
-  require arrivals.size > 0
-
-  // A match that the sheet doesn't name is as it was, so one with a blank name replaces none.
-  claim if team is some(known) { keeps_unnamed(known, result, arrivals) }
-  claim keeps_weights(if team is some(known) { known.matches } else { [] }, result.matches)
-
-  names = names_for(team, arrivals)
-  var grown = team else Team { name, matches: [Match { name: names[0], seen: arrivals[0].seen }] }
-  for at, arrival in arrivals { grown.put(names[at], arrival.seen) }
-
-  grown
-}
-
-spec fn keeps_unnamed(before: Team, after: Team, arrivals: [Arrival]) -> Bool {
-  before.matches.size <= after.matches.size and every at, one in before.matches {
-    (any arrival in arrivals { is_same_name(one.name, unicode.trim(arrival.name)) })
-      or after.matches[at] == one
-  }
 }

@@ -1,38 +1,6 @@
+import ./arrival { with_arrivals }
 import ./fixtures { counts_of }
-
-// A match that's known by its number of actions.
-fn arrival(name: Str, actions: u32) -> Arrival {
-  Arrival { name, seen: counts_of([("A1", :loss, actions)]) }
-}
-
-fn home_and_away() -> Team {
-  with_arrivals(none, "Rovers", [arrival("Home", 1), arrival("Away", 10)])
-}
-
-// As in "Home 1 ×2, (Away 10)", where Away is at ×1 and isn't ticked.
-fn listed(team: Team?) -> Text {
-  found = team else return "gone"
-  found.matches
-    .map(one => {
-      weight = if one.weight == 1 { "" } else { " ×{one.weight}" }
-      words = "{one.name} {one.seen.actions()}{weight}"
-      if one.is_ticked { words } else { "({words})" }
-    })
-    .join(", ")
-}
-
-test "a blank name becomes the first that neither the team nor the sheet uses" {
-  var team = with_arrivals(none, "Rovers", [arrival(" \u{a0}", 1), arrival("match 3", 3)])
-  team = with_arrivals(team, "rovers", [arrival("", 4), arrival("MATCH 2", 2), arrival("", 5)])
-  expect listed(team) == "Match 1 1, match 3 3, Match 4 4, MATCH 2 2, Match 5 5"
-  expect team.name == "Rovers"
-}
-
-test "a name that's there replaces that match, in its place and ticked, whatever its case" {
-  var team = with_arrivals(none, "Rovers", [arrival(" Été ", 1), arrival("Away", 10)])
-  team.set_tick("Été", false)
-  expect listed(with_arrivals(team, "Rovers", [arrival(" éTÉ", 2)])) == "Été 2, Away 10"
-}
+import ./team_samples { home_and_away, listed, played }
 
 test "the total has just the ticked matches, and the last tick stays" {
   var team = home_and_away()
@@ -43,23 +11,12 @@ test "the total has just the ticked matches, and the last tick stays" {
 }
 
 test "deleting the only ticked match ticks the rest, and a team goes with its last" {
-  var team = with_arrivals(home_and_away(), "Rovers", [arrival("Cup", 100)])
+  var team = with_arrivals(home_and_away(), "Rovers", [played("Cup", 100)])
   team.set_tick("Home", false)
   expect listed(team.without("Cup")) == "(Home 1), Away 10"
   team.set_tick("Away", false)
   expect listed(team.without("Cup")) == "Home 1, Away 10"
   expect listed(home_and_away().without("Home")?.without("Away")) == "gone"
-}
-
-test "the ticked matches that lack shots or turnovers are named, if others have them" {
-  shooting = Arrival { name: "Cup", seen: counts_of([("H3", :shot, 1)]) }
-  var team = with_arrivals(home_and_away(), "Rovers", [shooting])
-  expect team.gaps() == [
-    "Home and Away have no shots, so the rate of shots will be too low.",
-    "Cup has no turnovers, so the rate of turnovers will be too low.",
-  ]
-  team.set_tick("Cup", false)
-  expect team.gaps() == []
 }
 
 test "a weight stays with its match, and counts only while that's ticked" {
@@ -71,12 +28,12 @@ test "a weight stays with its match, and counts only while that's ticked" {
   expect listed(team) == "Home 1, (Away 10 ×3)" and not team.is_weighted()
   expect listed(team.without("Home")) == "Away 10 ×3"
   expect team.rename_match(1, "Cup")
-  team = with_arrivals(team, "Rovers", [arrival(" cup", 20), arrival("Away", 5)])
+  team = with_arrivals(team, "Rovers", [played(" cup", 20), played("Away", 5)])
   expect listed(team) == "Home 1, Cup 20 ×3, Away 5"
 }
 
 test "a match that's the only one ticked is weighted too, against ten typical actions" {
-  var team = with_arrivals(home_and_away(), "Rovers", [arrival("Cup", 30)])
+  var team = with_arrivals(home_and_away(), "Rovers", [played("Cup", 30)])
   for name in ["Home", "Away"] { team.set_tick(name, false) }
   team.set_weight("Cup", 3)
   (faced, a1) = (team.as_opponent(:sharp), fixtures.zone("A1"))

@@ -1,11 +1,11 @@
 // Which opponent has been chosen, and how it's set up, as that's saved in the browser.
 import json { Json }
 import storage
+import ../rules/arrival { Arrival }
 import ../rules/counts { Counts }
 import ../rules/made_up { MadeUpTeam, MatchCount }
 import ../rules/names
 import ../rules/opponent { Reading }
-import ../rules/team { Arrival }
 import ./teams
 
 pub type Faced = made_up(MadeUpTeam) | own(name: Text)

@@ -4,11 +4,10 @@ import extra/code_view
 import widgets/toasts
 import ../rules/count_sheet
 import ../rules/draft { Draft }
-import ../rules/figures
 import ../rules/frame { Frame, Scale, Side }
 import ../rules/names
 import ../rules/sheet { Sheet }
-import ../rules/team { Arrival }
+import ../rules/warnings
 import ./choice
 import ./scouting
 import ./teams
@@ -78,7 +77,7 @@ pub helper form() {
   pub live team_field: Text = @typed_name else suggested_name() else scouting.own_team?.name else ""
   pub live team_name = names.for_team(@team_field)
 
-  pub live warning = warning_for(@team_name, @arrivals)
+  pub live warning = warnings.of_replacing(teams.named(@team_name), @arrivals)
 
   pub live refusal: Text? = match @preview {
     :refused(refusal) if refusal.shows_at_once => @last_refusal else refusal.reason
@@ -135,11 +134,4 @@ pub helper form() {
     // Otherwise the next match's rows would be pasted after these, and would replace this one.
     (@draft, @typed_name, @match_name) = (Draft {}, none, "")
   }
-}
-
-fn warning_for(team_name: Str, arrivals: [Arrival]) -> Text? {
-  known = try teams.named(team_name)
-  replaced = known.replaced_by(arrivals)
-  if replaced.is_empty() { return none }
-  "{known.name} already has {figures.listed(replaced)}, which will be replaced."
 }

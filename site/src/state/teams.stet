@@ -1,9 +1,10 @@
 // The analyst's own teams, which are saved in the browser.
 import storage
 import widgets/toasts
+import ../rules/arrival { Arrival }
 import ../rules/names { is_same_name }
 import ../rules/shelf { Filed }
-import ../rules/team { Arrival, Team, Weight }
+import ../rules/team { Team, Weight }
 
 const saved_name = "matches"
 
@@ -46,7 +47,7 @@ pub fn named(name: Str) -> Team? { @all.first_where(other => is_same_name(other.
 
 pub fn add(name: Str, arrivals: [Arrival]) {
   before = named(name)
-  save(before, team.with_arrivals(before, name, arrivals))
+  save(before, arrival.with_arrivals(before, name, arrivals))
 }
 
 pub fn set_tick(name: Str, match_name: Str, is_ticked: Bool) {

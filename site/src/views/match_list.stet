@@ -1,5 +1,6 @@
 // The matches of one of her own teams, which of them count, and how many times.
 import ../rules/team { Match, Team, Weight, max_weight }
+import ../rules/warnings
 import ../state/teams
 import ./housekeeping { RenameAndDelete }
 
@@ -14,7 +15,7 @@ pub view MatchList(team: Team) {
       }
     </ul>
   </div>
-  for warning in team.gaps() {
+  for warning in warnings.of_gaps(team) {
     <p class="alert warning shortfall" role="status">{warning}</p>
   }
 }

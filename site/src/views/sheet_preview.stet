@@ -1,9 +1,9 @@
 // The matches that a sheet would add, and those that they'd replace.
 import fields
 import extra/data_table
+import ../rules/arrival { Arrival }
 import ../rules/event_sheet { Counted }
 import ../rules/figures
-import ../rules/team { Arrival }
 import ../state/teams
 
 data Row { name: Text, passes: Int, shots: Int, turnovers: Int }
@@ -23,7 +23,7 @@ fn rows_of(names: [Text], arrivals: [Arrival]) -> List<Row> {
 }
 
 pub view SheetPreview(team_name: Str, arrivals: List<Arrival>, warning: Text?, children: view()) {
-  live names = team.names_for(teams.named(team_name), arrivals)
+  live names = arrival.names_for(teams.named(team_name), arrivals)
   live rows = rows_of(@names, arrivals)
   live columns = [
     data_table.column("name", "Match", sortable: false, width: 56, cell_class: "wrap"),
