@@ -51,31 +51,25 @@ pub fn add(name: Str, arrivals: [Arrival]) {
 }
 
 pub fn set_tick(name: Str, match_name: Str, is_ticked: Bool) {
-  var changed = named(name) else return
-  changed.set_tick(match_name, is_ticked)
-  save(named(name), changed)
+  change(name, team => team.set_tick(match_name, is_ticked))
 }
 
 pub fn set_weight(name: Str, match_name: Str, weight: Weight) {
-  var changed = named(name) else return
-  changed.set_weight(match_name, weight)
-  save(named(name), changed)
+  change(name, team => team.set_weight(match_name, weight))
 }
 
 // Returns false if another of her teams has the name.
 pub fn rename(name: Str, new_name: Str) -> Bool {
   if not is_same_name(name, new_name) and named(new_name) is not none { return false }
-  var changed = named(name) else return true
-  changed.rename(new_name)
-  save(named(name), changed)
+  change(name, team => team.rename(new_name))
   true
 }
 
 // Returns false if another of the team's matches has the name.
 pub fn rename_match(name: Str, match_name: Str, typed: Str) -> Bool {
-  var changed = named(name) else return true
-  is_free = changed.rename_match(changed.position_of(match_name) else return true, typed)
-  save(named(name), changed)
+  at = named(name)?.position_of(match_name) else return true
+  var is_free = true
+  change(name, team => is_free = team.rename_match(at, typed))
   is_free
 }
 
@@ -84,6 +78,14 @@ pub fn remove(name: Str) { save(named(name), none) }
 pub fn remove_match(name: Str, match_name: Str) {
   before = named(name)
   save(before, before?.without(match_name))
+}
+
+// Another tab may have deleted the team, and then nothing happens.
+fn change(name: Str, make_change: fn(edit Team)) {
+  before = named(name) else return
+  var after = copy before
+  make_change(edit after)
+  save(before, after)
 }
 
 // Only the records that differ are written, so other matches and teams aren't touched. Damaged
