@@ -1,5 +1,5 @@
 // What a plan changes: its forecast, beside that of the same opponent with nothing painted.
-import ./comparison { outcome_against, relative_change }
+import ./comparison { outcome_against, share_prevented }
 import ./counts { Counts }
 import ./defense { Chain }
 import ./forecast { Forecast }
@@ -26,18 +26,17 @@ pub fn Analysis.new(opponent: Opponent, plan: Plan) -> Analysis {
   }
 }
 
-// The share of a zone's danger that the plan stops. It's below zero if it adds more.
+pub fn Analysis.prevented(self) -> F64 {
+  share_prevented(@unpainted.outcome.goal, @planned.outcome.goal)
+}
+
 pub fn Analysis.prevented_in(self, zone: Zone) -> F64 {
-  -relative_change(@unpainted.danger[zone], @planned.danger[zone])
+  share_prevented(@unpainted.danger[zone], @planned.danger[zone])
 }
 
 // How many more times they have the ball in a zone, in an average possession.
 pub fn Analysis.extra_touches(self, zone: Zone) -> F64 {
   @planned.touches[zone] - @unpainted.touches[zone]
-}
-
-pub fn Analysis.goal_change(self) -> F64 {
-  relative_change(@unpainted.outcome.goal, @planned.outcome.goal)
 }
 
 // The zones where we win the ball most often, best first.
@@ -53,8 +52,7 @@ pub fn Analysis.open_spaces(self) -> List<Zone> {
 
 // The share of their touches that are in zones with too few recorded actions.
 pub fn Analysis.uncertain_share(self, seen: Counts) -> F64 {
-  uncertain = pitch.zones.filter(zone => seen.is_uncertain(zone))
-  uncertain.sum(zone => @planned.touches[zone]) / @planned.touches.sum()
+  seen.uncertain_zones().sum(zone => @planned.touches[zone]) / @planned.touches.sum()
 }
 
 fn top_three(zones: [Zone], score: fn(Zone) -> F64) -> List<Zone> {

@@ -5,17 +5,17 @@ import ./route
 
 test "with nothing painted, nothing is prevented and no space is opened" {
   found = Analysis(simple_opponent(:sharp), plan_of())
-  expect found.goal_change() == 0.0 and found.open_spaces().is_empty()
+  expect found.prevented() == 0.0 and found.open_spaces().is_empty()
 }
 
 test "guarding one option opens the other" {
   found = Analysis(simple_opponent(:ruthless), plan_of(stand_off: "D3 D3 D3"))
-  expect found.open_spaces().map(pitch.name) == ["D1"] and found.goal_change() < 0.0
+  expect found.open_spaces().map(pitch.name) == ["D1"] and found.prevented() > 0.0
 }
 
 test "a press with no cover can make things worse" {
   found = Analysis(simple_opponent(:sharp), plan_of(press: "C3 C3 C3"))
-  expect found.open_spaces()[0] == zone("D3") and found.goal_change() > 0.5
+  expect found.open_spaces()[0] == zone("D3") and found.prevented() < -0.5
 }
 
 test "the likeliest wins come best first" {
@@ -83,7 +83,7 @@ test "any counts and any plan give a figure in every zone of every map, and a ro
   }
 
   expect 0.0 <= found.planned.outcome.goal <= found.planned.outcome.shot <= 1.0
-  expect found.goal_change() >= -1.0 and 0.0 <= found.uncertain_share(seen) <= 1.0
+  expect found.prevented() <= 1.0 and 0.0 <= found.uncertain_share(seen) <= 1.0
   worst = route.most_dangerous(opponent, found.planned.chain, start)
   expect worst.stops[0] == start and 0.0 <= worst.chance <= found.planned.danger[start] + 1e-12
 }

@@ -1,6 +1,6 @@
 // Every plan against each match alone. A season of that is too slow to do at each dab of paint, so
 // it's worked out a share at a time, and what's still wanted is kept.
-import ./comparison { outcome_against, relative_change }
+import ./comparison { outcome_against, share_prevented }
 import ./counts { Counts }
 import ./figures
 import ./opponent { Opponent, Reading }
@@ -9,7 +9,7 @@ import ./plan { Plan }
 // What the comparison would give as a plan's share prevented, if this were the only match.
 spec fn share_alone(seen: Counts, reading: Reading, plan: Plan) -> F64 {
   opponent = Opponent(seen, reading)
-  -relative_change(outcome_against(opponent, Plan(0)).goal, outcome_against(opponent, plan).goal)
+  share_prevented(outcome_against(opponent, Plan(0)).goal, outcome_against(opponent, plan).goal)
 }
 
 // One match as an opponent, and the plans that have been tried against it.
@@ -43,7 +43,7 @@ fn GridRow.share_of(self, wanted: Plan) -> F64? {
 
 fn GridRow.try_plan(edit self, plan: Plan, wanted: [Plan]) {
   @tried.retain(((earlier, _)) => wanted.has(earlier))
-  @tried.push((plan, -relative_change(@unpainted, outcome_against(@opponent, plan).goal)))
+  @tried.push((plan, share_prevented(@unpainted, outcome_against(@opponent, plan).goal)))
 }
 
 pub type Breakdown { known: List<GridRow> = [] }

@@ -125,3 +125,7 @@ pub fn Counts.is_uncertain(self, zone: Zone) -> Bool {
 
   @zones[zone].actions() < enough_actions
 }
+
+pub fn Counts.uncertain_zones(self) -> List<Zone> {
+  pitch.zones.filter(zone => @is_uncertain(zone))
+}

@@ -5,6 +5,7 @@ test "a zone is uncertain until its thirtieth action, and starts aren't actions"
   expect counts.is_uncertain(4) and counts.actions() == 29
   expect counts.record(4, :pass(4), 1)
   expect not counts.is_uncertain(4)
+  expect counts.uncertain_zones() == pitch.zones.filter(zone => zone != 4)
 }
 
 test "passes into a zone don't make it certain" {

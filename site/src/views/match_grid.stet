@@ -3,7 +3,6 @@ import fields
 import extra/data_table
 import ../rules/breakdown
 import ../rules/figures
-import ../rules/pitch
 import ../state/by_match
 import ../state/plans
 import ../state/scouting
@@ -18,7 +17,7 @@ live is_settled = @marks.all(row => row is not none)
 pub view MatchGrid() {
   live rows = List.filled_by(scouting.ticked.size, position => {
     one = scouting.ticked[position]
-    Row { position, name: one.name, uncertain: pitch.zones.count(at => one.seen.is_uncertain(at)) }
+    Row { position, name: one.name, uncertain: one.seen.uncertain_zones().size }
   })
 
   // A plan's column goes by its position in the playbook.

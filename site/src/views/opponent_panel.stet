@@ -2,7 +2,6 @@
 import ../rules/figures
 import ../rules/made_up { MatchCount }
 import ../rules/opponent { Reading }
-import ../rules/pitch
 import ../state/board
 import ../state/choice
 import ../state/scouting
@@ -60,7 +59,7 @@ pub view OpponentPanel() {
 }
 
 view Evidence() {
-  live uncertain = pitch.zones.count(zone => scouting.seen.is_uncertain(zone))
+  live uncertain = scouting.seen.uncertain_zones().size
   live share = figures.percent(board.analysis.uncertain_share(scouting.seen), places: 0)
 
   <p id="evidence">

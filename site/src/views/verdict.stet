@@ -23,8 +23,8 @@ pub view Verdict() {
 
 // In a narrow window this is drawn just under the pitch, where it can be seen while painting.
 pub view Headline(is_beside_pitch: Bool = false) {
-  live change = board.analysis.goal_change()
-  live size = figures.percent(@change.abs(), places: 0)
+  live prevented = board.analysis.prevented()
+  live size = figures.percent(@prevented.abs(), places: 0)
 
   <h2
     class="headline"
@@ -34,7 +34,7 @@ pub view Headline(is_beside_pitch: Bool = false) {
   >
     if @size == "0%" {
       <strong>"0%"</strong>" of the danger prevented"
-    } else if @change < 0.0 {
+    } else if @prevented > 0.0 {
       <strong class="better">{@size}</strong>" of the danger prevented"
     } else {
       <strong class="worse">{@size}</strong>" more danger than unpainted"
