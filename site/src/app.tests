@@ -12,6 +12,16 @@ test "the pitch has forty zones, and the tabs change what they show" {
   expect tab.texts(css("#zone-D3 .figure")) == ["0%"]
 }
 
+test "each map's legend gives the ends of its scale" {
+  tab = open_tab("/")
+  for (map, ends) in [
+    ("Danger", "0.8% 12%"), ("Prevented", "−60% 60%"), ("Ball wins", "0 8"), ("Open space", "−8 +8"),
+  ] {
+    tab.click(role(:tab, map))
+    expect tab.texts(css("#map-scale")) == [ends]
+  }
+}
+
 test "the keys pick a brush, turn the maps and undo, but not while a name is typed" {
   tab = open_tab("/")
   for key in ["2", "m", "m"] { tab.press(key) }

@@ -21,12 +21,11 @@ test "a shade is in proportion to its legend" {
   expect HeatMap.prevented.cell(found, zone("A3")).shade.is_near(-14.0 / 60.0, 1e-4)
 }
 
-// The legend's ends are typed in, apart from the scales. So this reads a cell's figure, finds it on
-// the legend, and expects the shade that's there.
+// This reads a cell's figure, finds it on the legend, and expects the shade that's there.
 test "every cell has the shade that its figure has on the legend" {
   map = each(HeatMap.danger, HeatMap.prevented, HeatMap.wins, HeatMap.space)
   opponent = Opponent(made_up.scout(:wingers, 6), :sharp)
-  (low, high) = (number_in(map.low), number_in(map.high))
+  (low, high) = (number_in(map.label(map.low)), number_in(map.label(map.high)))
   for cell in map.cells(Analysis(opponent, Playbook.starter().open().plan)) {
     figure = number_in(cell.figure).clamp(low, high)
     position = if map == :danger {

@@ -39,14 +39,14 @@ view Legend(map: HeatMap) {
   <div class="legend">
     <p id="map-caption">{map.caption}</p>
     <span class="key" id="map-scale">
-      {map.low}
+      {map.label(map.low)}
       <svg class="ramp" viewBox="0 0 20 1" preserveAspectRatio="none" aria-hidden="true">
         for step in 0..20 {
           color = field.color_of(map.shade_along(F64(step) / 19.0))
           <rect x={step} width="1.1" height="1" fill="rgb({color.0} {color.1} {color.2})"/>
         }
       </svg>
-      {map.high}
+      {map.label(map.high)}
     </span>
     <span class="key">
       <i class="hatch" style.background={hatching.in_legend}></i>
