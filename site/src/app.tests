@@ -1,4 +1,5 @@
 import test_tabs { css, open_tab, role, wait }
+import ./driver { begin_paste, saved_playbook }
 import ./rules/fixtures { riverside_events }
 
 with test_tabs
@@ -15,7 +16,8 @@ test "the pitch has forty zones, and the tabs change what they show" {
 test "each map's legend gives the ends of its scale" {
   tab = open_tab("/")
   for (map, ends) in [
-    ("Danger", "0.8% 12%"), ("Prevented", "−60% 60%"), ("Ball wins", "0 8"), ("Open space", "−8 +8"),
+    ("Danger", "0.8% 12%"), ("Prevented", "−60% 60%"), ("Ball wins", "0 8"),
+    ("Open space", "−8 +8"),
   ] {
     tab.click(role(:tab, map))
     expect tab.texts(css("#map-scale")) == [ends]
@@ -58,7 +60,7 @@ test "the page fits a phone and a tablet" {
 test "saved text that's damaged, or over its budget, gives way to the starter" {
   tab = open_tab("/")
   tab.click("Open Low block")
-  saved = tab.stored(:local, "playbook") else panic("the playbook wasn't saved")
+  saved = saved_playbook(tab)
   tab.store(:local, "playbook", saved.replace(`"budget":24`, `"budget":3`))
   tab.store(:local, "opponent", `{"faces_pasted":true,"pasted":{"name":"X","seen":{"zones":[]}}}`)
   tab.reload()
@@ -111,8 +113,7 @@ test "teams with long names, their events and their dialogs fit a phone" {
   tab.resize(360, 740)
   tab.type("Plan name", name)
   for _ in 0..2 {
-    tab.click("Paste counts")
-    tab.paste("Counts", riverside_events.replace("Riverside", name).replace("Away", name))
+    begin_paste(tab, riverside_events.replace("Riverside", name).replace("Away", name))
     tab.type("Pitch size", "120 × 80")
     expect not tab.overflows_horizontally(role(:dialog))
     expect not tab.overflows_horizontally(css("#preview > div"))

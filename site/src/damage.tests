@@ -1,6 +1,9 @@
 // What the page does with saved text that's damaged.
-import test_tabs { BrowserTab, css, open_blank_tab, open_tab, role, wait }
-import ./driver { add_eastfield, add_three_matches, matches, paint, painted, paste_counts, text_of }
+import test_tabs { BrowserTab, css, open_tab, role, wait }
+import ./driver {
+  add_eastfield, add_three_matches, efforts, matches, open_with, paint, painted, paste_counts,
+  plan_names, saved_playbook, text_of,
+}
 import ./rules/plan { Plan }
 import ./rules/saved_text { Harm, Sample, entry_text, playbook_text }
 
@@ -21,13 +24,6 @@ fn weeks_work(open_at: Int) -> Text {
   playbook_text(entries, open_at)
 }
 
-fn open_with(key: Str, saved: Str) -> BrowserTab {
-  tab = open_blank_tab()
-  tab.store(:local, key, saved)
-  tab.visit("/")
-  tab
-}
-
 const starter_plans: List<Text> = [
   "My plan: 13 of 24",
   "High press: 24 of 24",
@@ -36,9 +32,8 @@ const starter_plans: List<Text> = [
 
 // Each plan in the table, as in "Saturday: 2 of 24".
 fn listed(tab: BrowserTab) -> List<Text> {
-  names = tab.texts(css(".open-plan span"))
-  efforts = tab.texts(css("#plans tbody tr > :nth-child(2)"))
-  List.filled_by(names.size, row => "{names[row]}: {efforts[row]}")
+  (names, spent) = (plan_names(tab), efforts(tab))
+  List.filled_by(names.size, row => "{names[row]}: {spent[row]}")
 }
 
 test "a plan that's over its budget is left out, and the others load and can be painted on" {
@@ -138,8 +133,7 @@ test "there's no notice on a first visit, or while every plan is sound" {
   other.click("Copy this plan")
   other.click("Never")
   expect notices(here) == [] and notices(other) == []
-  saved = here.stored(:local, "playbook") else panic("the playbook wasn't saved")
-  here.store(:local, "playbook", saved.replace(`"open_at":3`, `"open_at":4`))
+  here.store(:local, "playbook", saved_playbook(here).replace(`"open_at":3`, `"open_at":4`))
   here.reload()
   expect notices(here) == [] and listed(here).size == 4
 }

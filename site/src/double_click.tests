@@ -1,6 +1,6 @@
 // A double click that closes a dialog does nothing to what's behind it.
 import test_tabs { BoundingBox, BrowserTab, css, open_tab, role, wait }
-import ./driver { matches, paint, painted, paste_counts, text_of, zone }
+import ./driver { begin_paste, matches, paint, painted, paste_counts, text_of, zone }
 
 with test_tabs
 
@@ -21,8 +21,7 @@ test "a double click on Use these counts adds one match, and one on a zone then 
   set_time_limit(2m)
   tab = open_tab("/")
   tab.resize(1366, 650)
-  tab.click("Paste counts")
-  tab.paste("Counts", "G3,shot,1")
+  begin_paste(tab, "G3,shot,1")
   tab.double_click("Use these counts")
   expect matches(tab) == ["Match 1 1 action"] and text_of(tab, "#effort-left") == "11 left of"
   tab.double_click(zone("A5"))

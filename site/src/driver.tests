@@ -1,5 +1,5 @@
 // Steps and questions that the page's tests share.
-import test_tabs { BrowserTab, css, open_tab, role, wait }
+import test_tabs { BrowserTab, TabStorageArea, css, open_blank_tab, open_tab, role, wait }
 import ./rules/pitch
 
 pub fn zone(name: Str) -> Text { css("#zone-{name}") }
@@ -9,6 +9,20 @@ pub fn open_cleared() -> BrowserTab {
   tab.click("Clear")
   tab
 }
+
+// Opens the page in a browser that already has this text saved.
+pub fn open_with(key: Str, saved: Str, area: TabStorageArea = :local) -> BrowserTab {
+  tab = open_blank_tab()
+  tab.store(area, key, saved)
+  tab.visit("/")
+  tab
+}
+
+pub fn saved_playbook(tab: BrowserTab) -> Text {
+  tab.stored(:local, "playbook") else panic("the playbook wasn't saved")
+}
+
+pub const map_titles: List<Text> = ["Danger", "Prevented", "Ball wins", "Open space"]
 
 // Picks a brush, and clicks each zone in a list such as "B2 B2 C3".
 pub fn paint(tab: BrowserTab, brush: Str, names: Str) {
@@ -26,9 +40,39 @@ pub fn painted(tab: BrowserTab, tactic: Str) -> Text {
 
 pub fn text_of(tab: BrowserTab, selector: Str) -> Text { tab.texts(css(selector)).join(" | ") }
 
-pub fn paste_counts(tab: BrowserTab, sheet: Str, team: Str? = none, name: Str? = none) {
+// The goals conceded, as in "1.23 → 1.02".
+pub fn goals(tab: BrowserTab) -> Text { tab.texts(css("#outcome dd"))[0] }
+
+// The route's stops, without the marks of uncertain zones.
+pub fn route_stops(tab: BrowserTab) -> Text { text_of(tab, "#route-stops").replace("?", "") }
+
+// These read the comparison's columns.
+pub fn plan_names(tab: BrowserTab) -> List<Text> { tab.texts(css(".open-plan")) }
+pub fn efforts(tab: BrowserTab) -> List<Text> { plans_column(tab, 2) }
+pub fn compared(tab: BrowserTab) -> Text { plans_column(tab, 3).join(" | ") }
+pub fn goals_in_table(tab: BrowserTab) -> List<Text> { plans_column(tab, 4) }
+
+fn plans_column(tab: BrowserTab, place: Int) -> List<Text> {
+  tab.texts(css("#plans tbody tr > :nth-child({place})"))
+}
+
+// Leaves the dialog open, with the sheet in its field.
+pub fn begin_paste(tab: BrowserTab, sheet: Str) {
   tab.click("Paste counts")
   tab.paste("Counts", sheet)
+}
+
+// The dialog has to be open.
+pub fn open_file(tab: BrowserTab, contents: [u8]) {
+  tab.add_file("sheet.csv", "text/csv", contents)
+  tab.type(css("input[type=file]"), "sheet.csv")
+}
+
+pub fn previewed(tab: BrowserTab) -> List<Text> { tab.texts(css("#preview tbody tr:has(td + td)")) }
+pub fn refusal(tab: BrowserTab) -> Text { text_of(tab, "dialog [role=alert]") }
+
+pub fn paste_counts(tab: BrowserTab, sheet: Str, team: Str? = none, name: Str? = none) {
+  begin_paste(tab, sheet)
   if team is some(typed) { tab.type("Team name", typed) }
   if name is some(typed) { tab.type("Match name", typed) }
   tab.click("Use these counts")
@@ -110,7 +154,6 @@ pub fn grid(tab: BrowserTab) -> List<Text> {
 }
 
 pub fn tallies(tab: BrowserTab) -> Text { text_of(tab, "#by-match th:has(.tally)") }
-pub fn compared(tab: BrowserTab) -> Text { text_of(tab, "#plans tbody tr > :nth-child(3)") }
 
 pub fn open_with_left_and_right() -> BrowserTab {
   tab = open_cleared()

@@ -1,6 +1,6 @@
 // "Fill in from" one of her own teams mustn't count that team twice.
-import test_tabs { BrowserTab, css, open_blank_tab, open_tab }
-import ./driver { eastfield_home, matches, opponents, paste_counts, text_of }
+import test_tabs { BrowserTab, css, open_tab }
+import ./driver { eastfield_home, matches, open_file, open_with, opponents, paste_counts, text_of }
 
 with test_tabs
 
@@ -57,8 +57,7 @@ fn go_on(tab: BrowserTab, step: Str) {
       tab.click("Paste counts")
     }
     "put back" => {
-      tab.add_file("rovers.csv", "text/csv", "A3,B2,30".bytes)
-      tab.type(css("input[type=file]"), "rovers.csv")
+      open_file(tab, "A3,B2,30")
       tab.click("Put it back")
     }
     "name taken" => {
@@ -92,10 +91,7 @@ test "other counts go to the team on the board again, once the filled-in ones ha
   tab = fill_in_from_eastfield()
   expect tab.value("Team name") == "Eastfield copy"
   match each("file", "emptied", "events") {
-    "file" => {
-      tab.add_file("away.csv", "text/csv", "A3,B2,30".bytes)
-      tab.type(css("input[type=file]"), "away.csv")
-    }
+    "file" => open_file(tab, "A3,B2,30")
     "emptied" => {
       tab.type("Counts", "")
       tab.click("Cancel")
@@ -108,9 +104,7 @@ test "other counts go to the team on the board again, once the filled-in ones ha
 }
 
 test "counts that an earlier version left in the dialog are still there" {
-  tab = open_blank_tab()
-  tab.store(:session, "draft of counts", `"A3,B2,30"`)
-  tab.visit("/")
+  tab = open_with("draft of counts", `"A3,B2,30"`, area: :session)
   tab.click("Paste counts")
   expect tab.value("Counts") == "A3,B2,30"
 }

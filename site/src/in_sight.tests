@@ -1,6 +1,8 @@
 // A warning or a refusal in a dialog has to be where she can see it, whatever the window's size.
 import test_tabs { BrowserTab, css, open_tab, role, wait }
-import ./driver { is_in_sight, matches, part_in_sight, paste_counts, rename, rows, text_of }
+import ./driver {
+  begin_paste, is_in_sight, matches, open_file, part_in_sight, paste_counts, rename, rows, text_of,
+}
 
 with test_tabs
 
@@ -19,8 +21,7 @@ test "Enter shows a warning that's out of sight, and only then replaces the matc
     (1536, 730, "match,team,type,x,y,end_x,end_y\nHome,Rovers,shot,90,50,,", "Team name", "Rovers"),
   )
   tab = open_with_home(width, height)
-  tab.click("Paste counts")
-  tab.paste("Counts", sheet)
+  begin_paste(tab, sheet)
   tab.type(field, typed)
   wait(1s)
   expect not is_in_sight(tab, css("#replaced"))
@@ -36,8 +37,7 @@ test "Enter shows a warning that's out of sight, and only then replaces the matc
 test "a warning has to be seen again once another tab has added to what it names" {
   set_time_limit(2m)
   tab = open_with_home(1366, 650)
-  tab.click("Paste counts")
-  tab.paste("Counts", rows("match,type,x,y,end_x,end_y Home,shot,90,50 Away,shot,90,50"))
+  begin_paste(tab, rows("match,type,x,y,end_x,end_y Home,shot,90,50 Away,shot,90,50"))
   tab.press_in("Team name", "enter")
   wait(1s)
   expect is_in_sight(tab, css("#replaced"))
@@ -53,8 +53,7 @@ test "a warning has to be seen again once another tab has added to what it names
 
 test "a refusal is in sight after Enter on a phone" {
   tab = open_with_home(390, 740)
-  tab.click("Paste counts")
-  tab.paste("Counts", "A3,Z9")
+  begin_paste(tab, "A3,Z9")
   tab.press_in("Match name", "enter")
   expect is_in_sight(tab, css("dialog [role=alert]")) and matches(tab) == ["Home 56 actions"]
 }
@@ -74,9 +73,8 @@ fn season_of(size: Int, shots: Int) -> Text {
 fn give_sheet(tab: BrowserTab, sheet: Str, way: Str) {
   tab.click("Paste counts")
   if way == "toast" {
-    tab.add_file("rovers.csv", "text/csv", sheet.bytes)
     tab.paste("Counts", "A1,A2")
-    tab.type(css("input[type=file]"), "rovers.csv")
+    open_file(tab, sheet)
   } else {
     tab.paste("Counts", sheet)
   }
@@ -130,12 +128,10 @@ test "in any window, each kind of refusal is in sight" {
   set_time_limit(5m)
   refused = each("counts", "events", "made-up team", "file", "new name")
   tab = open_with_home(1280, 800)
-  tab.add_file("rovers.csv", "text/csv", [0xff, 0xfe])
   if refused == "new name" {
     rename(tab, "team Rovers", "Harbor Wanderers")
   } else {
-    tab.click("Paste counts")
-    tab.paste("Counts", match refused {
+    begin_paste(tab, match refused {
       "counts" => "A3,Z9"
       "events" => "type,x,y,end_x,end_y\nshot,190,50"
       else => "A3,B2"
@@ -148,7 +144,7 @@ test "in any window, each kind of refusal is in sight" {
     tab.resize(width, height)
     tab.hover(css("dialog h2"))
     match refused {
-      "file" => tab.type(css("input[type=file]"), "rovers.csv")
+      "file" => open_file(tab, [0xff, 0xfe])
       "new name" => tab.press_in("New name", "enter")
       // She's told of these as soon as they're pasted.
       "events" => {}

@@ -1,12 +1,8 @@
 // Nothing that's done in one tab loses work that was done in another.
-import test_tabs { BrowserTab, open_tab, wait }
-import ./driver { painted, zone }
+import test_tabs { open_tab, wait }
+import ./driver { painted, saved_playbook, zone }
 
 with test_tabs
-
-fn saved_playbook(tab: BrowserTab) -> Text {
-  tab.stored(:local, "playbook") else panic("the playbook wasn't saved")
-}
 
 test "no change erases a save that this tab hasn't heard of, and it can't be undone from here" {
   set_time_limit(2m)

@@ -8,7 +8,7 @@
 // ball in 73.60% as often. Its screen in E2 lets 83.06% of D1's passes by. So 21.83% of possessions
 // reach H3, where it stands off, and they shoot 64% of the time and score 19.82% of those.
 import test_tabs { BrowserTab, css, role }
-import ./driver { open_cleared, paint, paste_counts, text_of, zone }
+import ./driver { map_titles, open_cleared, paint, paste_counts, text_of, zone }
 
 with test_tabs
 
@@ -130,7 +130,7 @@ test "each tab's small map is the one that it opens" {
   small = [1, 2, 3, 4].map(
     place => tab.attribute(css(".map-tabs [role=tab]:nth-of-type({place}) {in_d3}"), "fill")
   )
-  for i, map in ["Danger", "Prevented", "Ball wins", "Open space"] {
+  for i, map in map_titles {
     tab.click(role(:tab, map))
     expect tab.attribute(css(".pitch {in_d3}"), "fill") == small[i]
       and small.count(fill => fill == small[i]) == 1

@@ -1,6 +1,6 @@
 // The largest cases: a season in one file, and twenty teams that each have one.
 import test_tabs { css, open_tab, wait }
-import ./driver { matches, opponents, paint, painted, text_of }
+import ./driver { begin_paste, matches, open_file, opponents, paint, painted, previewed, text_of }
 
 with test_tabs
 
@@ -22,14 +22,13 @@ fn season() -> Text {
 test "a file of 38 matches of 3,000 events loads as 38 matches" {
   set_time_limit(5m)
   tab = open_tab("/")
-  tab.add_file("season.csv", "text/csv", season().bytes)
   tab.click("Paste counts")
-  tab.type(css("input[type=file]"), "season.csv")
+  open_file(tab, season())
   tab.click("Remove it")
   expect tab.value("Counts") == ""
   tab.click("Put it back")
   expect tab.value("Team name") == "Riverside" and tab.count(css("textarea")) == 0
-  expect tab.texts(css("#preview tbody tr:has(td + td)"))[0] == "Round 1 1300 100 100"
+  expect previewed(tab)[0] == "Round 1 1300 100 100"
   expect text_of(tab, "#match-count") == "38 matches"
   tab.click("Use these counts")
   tab.reload()
@@ -50,8 +49,7 @@ test "twenty teams of 38 matches all come back after a reload, and painting goes
   names = List.filled_by(20, at => "Team {at.zero_pad(2)}")
   for at, name in names {
     rounds = List.filled_by(38, round => "{name},Round {round},shot,90,50\n".repeat(at + 1))
-    tab.click("Paste counts")
-    tab.paste("Counts", "team,match,type,x,y,end_x,end_y\n{rounds.join("")}")
+    begin_paste(tab, "team,match,type,x,y,end_x,end_y\n{rounds.join("")}")
     tab.click("Use these counts")
   }
 

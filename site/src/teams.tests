@@ -1,7 +1,10 @@
 // The analyst's own teams: adding to them, and keeping them.
 import json
-import test_tabs { BrowserTab, css, open_blank_tab, open_tab, role, wait }
-import ./driver { add_eastfield, eastfield_home, matches, opponents, paste_counts, rename, text_of }
+import test_tabs { BrowserTab, css, open_tab, role, wait }
+import ./driver {
+  add_eastfield, begin_paste, eastfield_home, matches, open_with, opponents, paste_counts, refusal,
+  rename, text_of,
+}
 import ./rules/count_sheet
 
 with test_tabs
@@ -33,8 +36,7 @@ test "a made-up team can't be added to" {
 
 test "two tabs that add to one team keep each other's matches" {
   (here, other) = (open_tab("/"), open_tab("/"))
-  here.click("Paste counts")
-  here.paste("Counts", "A3,B2,5")
+  begin_paste(here, "A3,B2,5")
   paste_counts(other, "A3,B2,70", team: "Rovers")
   here.click("Use these counts")
   expect faced(here) == "Rovers: 75" and faced(other) == "Rovers: 75"
@@ -49,9 +51,7 @@ fn old_boys(is_faced: Bool) -> Text {
 
 test "the earlier version's pasted opponent becomes a team with one match, just once" {
   is_faced = each(true, false)
-  tab = open_blank_tab()
-  tab.store(:local, "opponent", old_boys(is_faced))
-  tab.visit("/")
+  tab = open_with("opponent", old_boys(is_faced))
   expect text_of(tab, "#opponent h2") == if is_faced { "Old Boys" } else { "Northgate Athletic" }
   expect tab.count(css(".toast")) == 0
   if is_faced { expect matches(tab) == ["Match 1 36 actions"] }
@@ -102,7 +102,7 @@ test "a team or a match can be renamed, but not to a name in use" {
     ("match Away", " HOME"),
   ] {
     rename(tab, button, taken)
-    expect text_of(tab, "dialog [role=alert]") == "That name is in use."
+    expect refusal(tab) == "That name is in use."
     tab.click("Cancel")
   }
 
@@ -154,8 +154,7 @@ test "what's deleted is what was asked about, though another tab changes the boa
 test "a team's name is suggested as she types, and picking it adds to that team" {
   set_time_limit(2m)
   tab = open_with_two_teams()
-  tab.click("Paste counts")
-  tab.paste("Counts", "A3,B2,100")
+  begin_paste(tab, "A3,B2,100")
   tab.type("Team name", "river")
   tab.click(css("[role=listbox] [role=option]"))
   tab.click("Use these counts")

@@ -1,6 +1,6 @@
 // An uncertain zone is marked wherever the page gives a reading of it, and no other zone is.
 import test_tabs { BrowserTab, css, open_tab, role }
-import ./driver { open_cleared, paint, paste_counts, text_of, zone }
+import ./driver { map_titles, open_cleared, paint, paste_counts, text_of, zone }
 import ./rules/pitch
 
 with test_tabs
@@ -76,7 +76,7 @@ test "on every map, just the uncertain zones are hatched, have a question mark a
   tab = open_with_thin_record("D1")
   names = pitch.zones.map(pitch.name)
   uncertain = names.filter(name => should_be_marked(name, "D1"))
-  for map in ["Danger", "Prevented", "Ball wins", "Open space"] {
+  for map in map_titles {
     tab.click(role(:tab, map))
     figures = tab.texts(css(".zone .figure"))
     expect pitch.zones.filter(at => figures[at].ends_with("?")).map(pitch.name) == uncertain

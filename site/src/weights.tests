@@ -2,9 +2,9 @@
 import json
 import test_tabs { BrowserTab, css, open_blank_tab, open_tab, role, wait }
 import ./driver {
-  add_three_matches, compared, eastfield_home, grid, left_match, matches, mixed_match, open_cleared,
-  open_with_left_and_right, paint, painted, paste_counts, rename, right_match, tallies, text_of,
-  tick,
+  add_three_matches, compared, eastfield_home, efforts, goals, grid, left_match, map_titles,
+  matches, mixed_match, open_cleared, open_with_left_and_right, paint, painted, paste_counts,
+  rename, right_match, route_stops, tallies, text_of, tick,
 }
 import ./rules/count_sheet
 
@@ -24,11 +24,9 @@ fn says_weighted(tab: BrowserTab) -> Bool {
   is_said
 }
 
-fn goals(tab: BrowserTab) -> Text { tab.texts(css("#outcome dd"))[0] }
-
 fn unpainted_route(tab: BrowserTab) -> Text {
   tab.click("Clear")
-  stops = text_of(tab, "#route-stops").replace("?", "")
+  stops = route_stops(tab)
   tab.click("Undo")
   stops
 }
@@ -133,7 +131,7 @@ test "a weight makes no zone certain, and no freak pass part of a route" {
 // Each map's figures, and then where the assistant puts three points.
 fn maps_and_advice(tab: BrowserTab) -> List<Text> {
   var found = List<Text>()
-  for map in ["Danger", "Prevented", "Ball wins", "Open space"] {
+  for map in map_titles {
     tab.click(role(:tab, map))
     found.push(text_of(tab, ".zone .figure").replace("?", ""))
   }
@@ -177,7 +175,7 @@ test "a ticked match's weight stops the assistant and starts the watched tally o
   tab.click("Concede less")
   weigh(tab, "One", 3)
   wait(1s)
-  expect text_of(tab, "#plans tbody tr > :nth-child(2)").starts_with("1 of 24")
+  expect efforts(tab)[0] == "1 of 24"
 }
 
 test "two tabs keep each other's weights, and a weight rewrites no other match" {

@@ -1,5 +1,7 @@
 import test_tabs { BrowserTab, css, open_tab, wait }
-import ../driver { open_cleared, paint, painted, paste_counts, text_of, zone }
+import ../driver {
+  efforts, open_cleared, paint, painted, paste_counts, plan_names, saved_playbook, text_of, zone,
+}
 import ../rules/pitch
 
 with test_tabs
@@ -42,8 +44,7 @@ test "it stops when it's told to, or when anything is changed under it" {
   }
 
   wait(1s)
-  efforts = tab.texts(css("#plans tbody tr > :nth-child(2)"))
-  expect efforts[0] == "14 of 16" and efforts[3..].all(effort => effort == "0 of 16")
+  expect efforts(tab)[0] == "14 of 16" and efforts(tab)[3..].all(effort => effort == "0 of 16")
 }
 
 test "Undo stops it, and takes back what it has spent" {
@@ -115,11 +116,11 @@ test "the assistant, a stroke and another tab all spend the one budget" {
 test "it doesn't erase a plan that another tab saved while it was busy" {
   tab = open_with_three_left()
   tab.click("Concede less")
-  saved = tab.stored(:local, "playbook") else panic("the playbook wasn't saved")
-  tab.store(:local, "playbook", saved.replace("Low block", "Their plan"), is_heard: false)
+  theirs = saved_playbook(tab).replace("Low block", "Their plan")
+  tab.store(:local, "playbook", theirs, is_heard: false)
   wait(1s)
   tab.reload()
-  expect tab.texts(css(".open-plan")) == ["My plan", "High press", "Their plan"]
+  expect plan_names(tab) == ["My plan", "High press", "Their plan"]
 }
 
 test "it waits while she's in another tab, and goes on when she's back" {

@@ -1,6 +1,6 @@
 import test_tabs { css, open_tab, role, wait }
 import ../driver {
-  compared, grid, left_match, paste_counts, open_with_left_and_right, paint, tallies, text_of,
+  compared, grid, left_match, open_with_left_and_right, paint, paste_counts, tallies, text_of,
 }
 
 with test_tabs

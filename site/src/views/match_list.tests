@@ -1,12 +1,15 @@
 import test_tabs { BrowserTab, css, open_tab, role, wait }
-import ../driver { add_eastfield, matches, open_cleared, paint, paste_counts, rows, text_of, tick }
+import ../driver {
+  add_eastfield, efforts, goals, matches, open_cleared, paint, paste_counts, route_stops, rows,
+  text_of, tick,
+}
 
 with test_tabs
 
 fn expect_readings(tab: BrowserTab, evidence: Str, stops: Str, odds: Str) {
   paint(tab, "Inspect", "A1")
   expect text_of(tab, "#evidence").starts_with(evidence)
-  expect text_of(tab, "#route-stops").replace("?", "") == stops
+  expect route_stops(tab) == stops
   expect text_of(tab, "#route-odds").ends_with(", at {odds}.")
 }
 
@@ -60,7 +63,7 @@ test "a tick is a change of opponent, which stops the assistant" {
   tab.click("Concede less")
   tick(tab, "Away")
   wait(3s)
-  expect text_of(tab, "#plans tbody tr > :nth-child(2)").starts_with("1 of 24")
+  expect efforts(tab)[0] == "1 of 24"
 }
 
 test "one shot in any ticked match ends the typical rate of shots" {
@@ -69,9 +72,9 @@ test "one shot in any ticked match ends the typical rate of shots" {
   losses = "A3,lost,40 C1,lost,60 F1,lost,100 H3,lost,80"
   tab = open_tab("/")
   paste_counts(tab, rows("{passes} {losses}"), team: "Rovers", name: "One")
-  expect tab.texts(css("#outcome dd"))[0] == "2.95 → 2.35"
+  expect goals(tab) == "2.95 → 2.35"
   paste_counts(tab, "H3,goal,1", name: "Two")
-  expect tab.texts(css("#outcome dd"))[0] == "0.75 → 0.59"
+  expect goals(tab) == "0.75 → 0.59"
   expect tab.texts(css(".shortfall")) == [
     "One has no shots, so the rate of shots will be too low.",
     "Two has no turnovers, so the rate of turnovers will be too low.",

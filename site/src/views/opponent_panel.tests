@@ -1,5 +1,5 @@
-import test_tabs { BrowserTab, css, open_tab }
-import ../driver { paste_counts, text_of }
+import test_tabs { css, open_tab }
+import ../driver { goals_in_table, paste_counts, text_of }
 
 with test_tabs
 
@@ -9,11 +9,6 @@ test "scouting more matches leaves fewer zones uncertain" {
   expect tab.count(css(".zone.uncertain")) > 25
   tab.type("Matches scouted", "20")
   expect tab.count(css(".zone.uncertain")) < 3
-}
-
-// The goals that each plan concedes, as the table has them.
-fn goals_in_table(tab: BrowserTab) -> List<Text> {
-  tab.texts(css("#plans tbody tr > :nth-child(4)"))
 }
 
 test "any change of opponent moves every plan, and the table agrees with the board" {

@@ -1,5 +1,5 @@
 import test_tabs { BrowserTab, css, open_tab, role }
-import ../driver { paste_counts, rows, text_of, zone }
+import ../driver { begin_paste, open_file, paste_counts, refusal, rows, text_of, zone }
 
 with test_tabs
 
@@ -49,16 +49,14 @@ test "a made-up team's own counts give the same figures when they're pasted" {
 
 test "counts can come from a file" {
   tab = open_tab("/")
-  tab.add_file("rovers.csv", "text/csv", "A3,B2,30".bytes)
   tab.click("Paste counts")
-  tab.type(css("input[type=file]"), "rovers.csv")
+  open_file(tab, "A3,B2,30")
   expect tab.value("Counts") == "A3,B2,30"
 }
 
 test "Escape and then Tab leave the counts, with the dialog still open" {
   tab = open_tab("/")
-  tab.click("Paste counts")
-  tab.paste("Counts", "A3,B2")
+  begin_paste(tab, "A3,B2")
   for key in ["escape", "tab"] { tab.press(key) }
   expect tab.is_focused("Open a file") and tab.value("Counts") == "A3,B2"
 }
@@ -77,9 +75,8 @@ test "counts with a match's name replace that match, after a warning, and don't 
 
 test "a file that isn't text is refused" {
   tab = open_tab("/")
-  tab.add_file("rovers.csv", "text/csv", [0xff, 0xfe, 0x41, 0x00])
   tab.click("Paste counts")
-  tab.type(css("input[type=file]"), "rovers.csv")
+  open_file(tab, [0xff, 0xfe, 0x41, 0x00])
   expect tab.is_visible("That file isn't UTF-8 text.") and tab.value("Counts") == ""
 }
 
@@ -101,11 +98,10 @@ test "a second team's sheet isn't pasted onto the end of the first's" {
 }
 
 fn enter_counts(tab: BrowserTab, way: Str) {
-  tab.add_file("rovers.csv", "text/csv", "A3,B2,30\n".bytes)
   tab.click("Paste counts")
   match way {
     "paste" => tab.paste("Counts", "A3,B2,30\n")
-    "file" => tab.type(css("input[type=file]"), "rovers.csv")
+    "file" => open_file(tab, "A3,B2,30\n")
     else => tab.click("Fill in from Harbor Wanderers")
   }
 }
@@ -133,12 +129,11 @@ test "counts that were typed come back after Fill in" {
 test "counts that haven't been used yet can be had back, whatever is done next" {
   set_time_limit(2m)
   tab = open_tab("/")
-  tab.add_file("rovers.csv", "text/csv", "A3,B2,30".bytes)
   tab.click("Paste counts")
   tab.type("Counts", "C3,D2,7")
   match each("reload", "file", "fill in", "fill in twice", "cancel", "other tab") {
     "reload" => tab.reload()
-    "file" => tab.type(css("input[type=file]"), "rovers.csv")
+    "file" => open_file(tab, "A3,B2,30")
     "fill in" => tab.click("Fill in from Harbor Wanderers")
     "fill in twice" => tab.double_click("Fill in from Harbor Wanderers")
     "cancel" => tab.click("Cancel")
@@ -169,9 +164,9 @@ test "events that can't be counted are refused at once, and text that may be hal
   ] {
     tab.press_in("Counts", "ctrl+a")
     tab.paste("Counts", rows(sheet))
-    expect text_of(tab, "dialog [role=alert]") == if is_at_once { said } else { "" }
+    expect refusal(tab) == if is_at_once { said } else { "" }
     tab.click("Use these counts")
-    expect text_of(tab, "dialog [role=alert]") == said
+    expect refusal(tab) == said
   }
 }
 
@@ -183,8 +178,7 @@ test "the pitch and the side outlast Cancel and a use, and the match's name only
   set_time_limit(2m)
   events = rows("type,x,y,end_x,end_y shot,90,10")
   tab = open_tab("/")
-  tab.click("Paste counts")
-  tab.paste("Counts", events)
+  begin_paste(tab, events)
   tab.type("Pitch size", "120 × 80")
   tab.type("y starts at", "Their right")
   tab.type("Match name", "Cup")
@@ -192,8 +186,7 @@ test "the pitch and the side outlast Cancel and a use, and the match's name only
   tab.click("Paste counts")
   expect choices(tab) == ["yards", "right", "Cup"]
   tab.click("Use these counts")
-  tab.click("Paste counts")
-  tab.paste("Counts", events)
+  begin_paste(tab, events)
   expect choices(tab) == ["yards", "right", ""]
   tab.click("Fill in from Pasted opponent")
   expect tab.value("Counts") == rows("from,to,count start,G5,1 G5,shot,1 ")

@@ -1,9 +1,7 @@
-import test_tabs { BrowserTab, css, open_tab, wait }
-import ../driver { paint, painted, text_of, zone }
+import test_tabs { css, open_tab, wait }
+import ../driver { efforts, paint, painted, plan_names, text_of, zone }
 
 with test_tabs
-
-fn names(tab: BrowserTab) -> List<Text> { tab.texts(css(".open-plan")) }
 
 test "a copy is painted on without changing its original" {
   tab = open_tab("/")
@@ -21,7 +19,7 @@ test "a new plan is blank, and keeps its name through a reload" {
   tab.type("Plan name", " Wing trap ")
   tab.press("enter")
   tab.reload()
-  expect names(tab) == ["My plan", "High press", "Low block", "Wing trap"]
+  expect plan_names(tab) == ["My plan", "High press", "Low block", "Wing trap"]
   expect text_of(tab, "#effort-left") == "24 left of"
 }
 
@@ -31,7 +29,8 @@ test "a name that's half typed goes to its own plan, and a blank one is ignored"
   tab.click("Open Low block")
   tab.type("Plan name", " ")
   tab.press("enter")
-  expect names(tab) == ["Trap", "High press", "Low block"] and tab.value("Plan name") == "Low block"
+  expect plan_names(tab) == ["Trap", "High press", "Low block"]
+    and tab.value("Plan name") == "Low block"
 }
 
 test "a deleted plan comes back with Undo, and the last can't be deleted" {
@@ -40,13 +39,13 @@ test "a deleted plan comes back with Undo, and the last can't be deleted" {
   tab.click("Delete Low block")
   expect tab.value("Plan name") == "High press" and tab.is_disabled("Delete High press")
   for _ in 0..2 { tab.click("Undo") }
-  expect names(tab) == ["My plan", "High press", "Low block"]
+  expect plan_names(tab) == ["My plan", "High press", "Low block"]
 }
 
 test "a sorted table still opens the plan that's clicked" {
   tab = open_tab("/")
   tab.click("Goals")
-  expect names(tab) == ["Low block", "High press", "My plan"]
+  expect plan_names(tab) == ["Low block", "High press", "My plan"]
   tab.click("Open Low block")
   expect tab.value("Plan name") == "Low block"
 }
@@ -57,12 +56,10 @@ test "the toast brings a deleted plan back once, and keeps what was painted sinc
   if each(false, true) { tab.click("Undo") }
   tab.press_in(zone("A1"), "enter")
   tab.click("Bring it back")
-  expect names(tab).sorted() == ["High press", "Low block", "My plan"]
+  expect plan_names(tab).sorted() == ["High press", "Low block", "My plan"]
   tab.click("Open My plan")
   expect painted(tab, "press").starts_with("A1 ")
 }
-
-fn efforts(tab: BrowserTab) -> List<Text> { tab.texts(css("#plans tbody tr > :nth-child(2)")) }
 
 test "each plan has its own budget, which a new plan takes from the open one, and Clear keeps" {
   budget = each("13", "120")
@@ -123,10 +120,10 @@ test "a double click on any plan's Delete removes just that plan, however the ta
   set_time_limit(2m)
   tab = open_tab("/")
   if each(false, true) { tab.click("Goals") }
-  before = names(tab)
+  before = plan_names(tab)
   for gone in before {
     tab.double_click("Delete {gone}")
-    expect names(tab) == before.filter(name => name != gone)
+    expect plan_names(tab) == before.filter(name => name != gone)
     tab.click("Undo")
     wait(11s)
   }
@@ -138,6 +135,6 @@ test "plans' names that differ only in case are different names" {
   for (typed, kept) in [("high press", "high press"), ("High press", "High press 2")] {
     tab.type("Plan name", typed)
     tab.press("enter")
-    expect names(tab) == ["My plan", "High press", kept]
+    expect plan_names(tab) == ["My plan", "High press", kept]
   }
 }

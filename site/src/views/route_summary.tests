@@ -1,12 +1,12 @@
 import test_tabs { BrowserTab, css }
-import ../driver { open_cleared, paint, paste_counts, text_of }
+import ../driver { open_cleared, paint, paste_counts, route_stops, text_of }
 
 with test_tabs
 
 // The route from A1 and its odds, without the marks of uncertain zones.
 fn route_from_a1(tab: BrowserTab) -> (Text, Text) {
   paint(tab, "Inspect", "A1")
-  (text_of(tab, "#route-stops").replace("?", ""), text_of(tab, "#route-odds").replace("?", ""))
+  (route_stops(tab), text_of(tab, "#route-odds").replace("?", ""))
 }
 
 fn odds(one_in: Str, unpainted_stops: Str) -> Text {

@@ -1,5 +1,7 @@
 import test_tabs { BrowserTab, css, open_tab, role }
-import ../driver { is_in_sight, matches, opponents, paste_counts, rows, text_of }
+import ../driver {
+  begin_paste, is_in_sight, matches, opponents, paste_counts, previewed, refusal, rows, text_of,
+}
 import ../rules/fixtures { riverside_events }
 
 with test_tabs
@@ -9,8 +11,6 @@ fn paste_events(tab: BrowserTab, sheet: Str, size: Str) {
   tab.type("Counts", sheet)
   tab.type("Pitch size", size)
 }
-
-fn previewed(tab: BrowserTab) -> List<Text> { tab.texts(css("#preview tbody tr:has(td + td)")) }
 
 const both: List<Text> = ["Home 5 actions", "Away 2 actions"]
 
@@ -35,13 +35,12 @@ test "events are previewed, added, replaced after a warning, and refused whole" 
   paste_events(tab, riverside_events, "100 × 100")
   for name in ["Riverside", "Another"] {
     tab.type("Team name", name)
-    expect text_of(tab, "dialog [role=alert]")
-      == "Line 5: end_x and end_y are off a pitch of 100 × 100."
+    expect refusal(tab) == "Line 5: end_x and end_y are off a pitch of 100 × 100."
     tab.click("Use these counts")
   }
 
   tab.type("Pitch size", "120 × 80")
-  expect text_of(tab, "dialog [role=alert]") == ""
+  expect refusal(tab) == ""
   tab.reload()
   expect matches(tab) == both and opponents(tab)[3..] == ["Riverside"]
 }
@@ -93,8 +92,7 @@ test "passes that are marked as completed in other words aren't turnovers" {
     outcome => "pass,5,50,90,50,{outcome}\n"
   )
   tab = open_tab("/")
-  tab.click("Paste counts")
-  tab.paste("Counts", "type,x,y,end_x,end_y,outcome\n{passes.join("")}shot,90,50")
+  begin_paste(tab, "type,x,y,end_x,end_y,outcome\n{passes.join("")}shot,90,50")
   expect previewed(tab) == ["Match 1 3 1 3"]
   expect tab.texts(css("#preview .reading")) == [
     "Passes with these outcomes are taken as turnovers: “Out” (2) and “Unsuccessful” (1).",
@@ -107,8 +105,7 @@ test "the preview says what it did for want of an outcome column and a team colu
   sheet =
     rows("team_name,type,x,y,end_x,end_y,pass_outcome A,pass,5,50,90,50,Incomplete B,shot,90,50,,,")
   tab = open_tab("/")
-  tab.click("Paste counts")
-  tab.paste("Counts", sheet)
+  begin_paste(tab, sheet)
   expect previewed(tab) == ["Match 1 1 1 0"]
   expect tab.texts(css("#preview .reading")) == [
     "There's no outcome column, so every pass is taken as completed.",
@@ -184,8 +181,7 @@ test "a blank match is previewed as Match 1 beside a named one, with the commone
 
 test "a sheet of counts ignores its header, and has no notes on how it was read" {
   tab = open_tab("/")
-  tab.click("Paste counts")
-  tab.paste("Counts", rows("from,to,minute A3,B2,44 G3,shot,45"))
+  begin_paste(tab, rows("from,to,minute A3,B2,44 G3,shot,45"))
   expect previewed(tab) == ["Match 1 44 45 0"] and text_of(tab, "#skipped, .reading") == ""
 }
 
@@ -195,7 +191,6 @@ test "a header that's repeated is a skipped row, unless the sheet names teams" {
     ("team,type,x,y,end_x,end_y Rovers,shot,90,50 ", "0 rows were skipped."),
   )
   tab = open_tab("/")
-  tab.click("Paste counts")
-  tab.paste("Counts", rows(sheet.repeat(2)))
+  begin_paste(tab, rows(sheet.repeat(2)))
   expect previewed(tab) == ["Match 1 0 2 0"] and text_of(tab, "#skipped") == skipped
 }

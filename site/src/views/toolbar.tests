@@ -1,5 +1,5 @@
 import test_tabs { css, open_tab, role }
-import ../driver { open_cleared, paint, painted, text_of, zone }
+import ../driver { open_cleared, open_with, paint, painted, text_of, zone }
 
 with test_tabs
 
@@ -102,12 +102,7 @@ test "a budget that's refused as a stroke begins is explained, until the next st
 }
 
 test "painting and Undo go on when the storage is full or damaged, and are saved once they can be" {
-  tab = open_tab("/")
-  if each(false, true) {
-    tab.store(:local, "playbook", "damaged")
-    tab.reload()
-  }
-
+  tab = if each(false, true) { open_with("playbook", "damaged") } else { open_tab("/") }
   tab.set_storage_full(true)
   tab.click("Clear")
   paint(tab, "Press", "A1 A2 A3")
