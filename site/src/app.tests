@@ -1,5 +1,5 @@
 import test_tabs { css, open_tab, role, wait }
-import ./driver { begin_paste, saved_playbook }
+import ./driver { begin_paste }
 import ./rules/fixtures { riverside_events }
 
 with test_tabs
@@ -55,16 +55,6 @@ test "the page fits a phone and a tablet" {
   // A plan's name has room for a line or two, and isn't squeezed into a column of letters.
   expect tab.bounding_boxes(css(".open-plan span")).all(name => name.height < 50.0)
   expect tab.texts(css(".headline")).size == 1
-}
-
-test "saved text that's damaged, or over its budget, gives way to the starter" {
-  tab = open_tab("/")
-  tab.click("Open Low block")
-  saved = saved_playbook(tab)
-  tab.store(:local, "playbook", saved.replace(`"budget":24`, `"budget":3`))
-  tab.store(:local, "opponent", `{"faces_pasted":true,"pasted":{"name":"X","seen":{"zones":[]}}}`)
-  tab.reload()
-  expect tab.value("Budget") == "24" and tab.texts(css("#opponent h2")) == ["Harbor Wanderers"]
 }
 
 test "random use breaks nothing" {

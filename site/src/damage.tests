@@ -69,6 +69,16 @@ test "where the text is cut off, the plans before the cut load" {
   expect listed(open_with("playbook", weeks_work(2).first_bytes(size))) == loaded
 }
 
+test "if every plan and the opponent are damaged, the starter plans meet Harbor Wanderers" {
+  tab = open_tab("/")
+  tab.click("Open Low block")
+  tab.store(:local, "playbook", saved_playbook(tab).replace(`"budget":24`, `"budget":3`))
+  tab.store(:local, "opponent", `{"faces_pasted":true,"pasted":{"name":"X","seen":{"zones":[]}}}`)
+  tab.reload()
+  expect tab.value("Budget") == "24" and tab.texts(css("#opponent h2")) == ["Harbor Wanderers"]
+  expect listed(tab) == starter_plans
+}
+
 // The × is the button that dismisses one.
 fn notices(tab: BrowserTab) -> List<Text> {
   tab.texts(css("[data-kind=warning]")).map(text => text.replace(" ×", ""))

@@ -62,6 +62,12 @@ pub fn begin_paste(tab: BrowserTab, sheet: Str) {
   tab.paste("Counts", sheet)
 }
 
+pub fn begin_events(tab: BrowserTab, sheet: Str, size: Str) {
+  tab.click("Paste counts")
+  tab.type("Counts", sheet)
+  tab.type("Pitch size", size)
+}
+
 // The dialog has to be open.
 pub fn open_file(tab: BrowserTab, contents: [u8]) {
   tab.add_file("sheet.csv", "text/csv", contents)

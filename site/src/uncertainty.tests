@@ -122,3 +122,13 @@ test "the count of uncertain zones is exact, down to the last one" {
   expect tab.has_text(css("#evidence"), "No shots were given")
   expect not tab.has_text(css("#evidence"), "No turnovers were given")
 }
+
+test "a zone is marked as uncertain with 29 actions, and not with 30" {
+  tab = open_tab("/")
+  paste_counts(tab, "A3,B2,30\nB2,C2,29")
+  expect tab.count(css(".zone.uncertain")) == 39 and tab.count(css("#zone-A3.uncertain")) == 0
+  expect text_of(tab, "#zone-B2 .figure").ends_with("?")
+  expect text_of(tab, "#zone-A3 .figure").ends_with("%")
+  expect tab.has_text(css("#evidence"), "No shots were given")
+  expect tab.has_text(css("#evidence"), "No turnovers were given")
+}

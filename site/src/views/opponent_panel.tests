@@ -1,5 +1,5 @@
 import test_tabs { css, open_tab }
-import ../driver { goals_in_table, paste_counts, text_of }
+import ../driver { goals_in_table, paste_counts, text_of, zone }
 
 with test_tabs
 
@@ -79,4 +79,14 @@ test "there's a note for each kind of row that a sheet lacks, and for no other" 
   expect text_of(tab, "#evidence").ends_with("of their touches.{notes}")
   tab.type("Opponent", "Northgate Athletic")
   expect text_of(tab, "#evidence").ends_with("of their touches.")
+}
+
+// A typical team loses the ball in H3 three times in ten.
+test "with no turnovers given, a zone that has only shots loses the ball at the typical rate" {
+  tab = open_tab("/")
+  tab.click("Clear")
+  paste_counts(tab, "G3,H3,60\nH3,shot,100")
+  expect tab.has_text(css("#evidence"), "No turnovers were given, so typical rates are assumed.")
+  tab.focus(zone("H3"))
+  expect text_of(tab, "#next-action li") == "Pass 1% | Shot 69% | Turnover 30%"
 }

@@ -1,5 +1,9 @@
 import test_tabs { BrowserTab, css, open_tab, role }
-import ../driver { begin_paste, open_file, paste_counts, refusal, rows, text_of, zone }
+import ../driver {
+  begin_events, begin_paste, is_in_sight, matches, open_file, opponents, paste_counts, refusal,
+  rows, text_of,
+}
+import ../rules/fixtures { riverside_events }
 
 with test_tabs
 
@@ -15,16 +19,6 @@ test "pasted counts become the opponent, outlast a reload, and can be chosen aga
   expect text_of(tab, "#opponent h2") == "Northgate Athletic"
   tab.type("Opponent", "Rovers")
   expect text_of(tab, "#evidence").starts_with("59 actions recorded. 39 zones are uncertain")
-}
-
-test "a zone is marked as uncertain with 29 actions, and not with 30" {
-  tab = open_tab("/")
-  paste_counts(tab, "A3,B2,30\nB2,C2,29")
-  expect tab.count(css(".zone.uncertain")) == 39 and tab.count(css("#zone-A3.uncertain")) == 0
-  expect text_of(tab, "#zone-B2 .figure").ends_with("?")
-  expect text_of(tab, "#zone-A3 .figure").ends_with("%")
-  expect tab.has_text(css("#evidence"), "No shots were given")
-  expect tab.has_text(css("#evidence"), "No turnovers were given")
 }
 
 test "a mistake is explained, changes nothing, and is still there to mend after Escape" {
@@ -78,16 +72,6 @@ test "a file that isn't text is refused" {
   tab.click("Paste counts")
   open_file(tab, [0xff, 0xfe, 0x41, 0x00])
   expect tab.is_visible("That file isn't UTF-8 text.") and tab.value("Counts") == ""
-}
-
-// A typical team loses the ball in H3 three times in ten.
-test "with no turnovers given, a zone that has only shots loses the ball at the typical rate" {
-  tab = open_tab("/")
-  tab.click("Clear")
-  paste_counts(tab, "G3,H3,60\nH3,shot,100")
-  expect tab.has_text(css("#evidence"), "No turnovers were given, so typical rates are assumed.")
-  tab.focus(zone("H3"))
-  expect text_of(tab, "#next-action li") == "Pass 1% | Shot 69% | Turnover 30%"
 }
 
 test "a second team's sheet isn't pasted onto the end of the first's" {
@@ -190,4 +174,81 @@ test "the pitch and the side outlast Cancel and a use, and the match's name only
   expect choices(tab) == ["yards", "right", ""]
   tab.click("Fill in from Pasted opponent")
   expect tab.value("Counts") == rows("from,to,count start,G5,1 G5,shot,1 ")
+}
+
+test "a name that she has typed outlasts the one that's offered" {
+  set_time_limit(2m)
+  tab = open_tab("/")
+  begin_events(tab, riverside_events, "120 × 80")
+  tab.type("Team name", "Hillcrest Town")
+  tab.type("Team in the sheet", "Hillcrest")
+  tab.click("Use these counts")
+  expect text_of(tab, "#opponent h2") == "Hillcrest Town" and matches(tab) == ["Home 1 action"]
+}
+
+test "events that are off the pitch are refused whole, and replace nothing" {
+  set_time_limit(2m)
+  tab = open_tab("/")
+  begin_events(tab, riverside_events, "120 × 80")
+  tab.click("Use these counts")
+
+  begin_events(tab, riverside_events, "100 × 100")
+  for name in ["Riverside", "Another"] {
+    tab.type("Team name", name)
+    expect refusal(tab) == "Line 5: end_x and end_y are off a pitch of 100 × 100."
+    tab.click("Use these counts")
+  }
+
+  tab.type("Pitch size", "120 × 80")
+  expect refusal(tab) == ""
+  tab.reload()
+  expect matches(tab) == ["Home 5 actions", "Away 2 actions"]
+    and opponents(tab)[3..] == ["Riverside"]
+}
+
+test "events that don't fit their header are refused in sight, and change nothing" {
+  set_time_limit(3m)
+  tab = open_tab("/")
+  paste_counts(tab, "A3,B2,5", team: "Rovers", name: "Home")
+  tab.resize(1366, 650)
+  tab.click("Paste counts")
+  for (sheet, said) in [
+    (
+      "type,x,y,end_x,end_y pass,10,5,50,5,90,5,50,5",
+      "Line 2 has 9 cells, but the header has 5. Look for decimal commas, or a comma in a name.",
+    ),
+    (
+      "team,type,x,y,end_x,end_y Rovers,pass,5,50,90,50 ,shot,90,50,,",
+      "Line 3 has no team, though other rows name one.",
+    ),
+    ("team,type,x,y,end_x,end_y Rovers,pass,5,50,90,50 Rovers", "Line 3 ends before its type."),
+    (
+      "match,team,type,x,y,end_x,end_y Home,Rovers,pass,5,50,90,50 Cup,2,Rovers,shot,90,50,,",
+      "Line 3 has 8 cells, but the header has 7. Look for decimal commas, or a comma in a name.",
+    ),
+    (
+      "type,x,y,end_x,end_y pass,5,50,90,50 type,y,x,end_y,end_x pass,50,5,50,90",
+      "Line 3 is a second header, whose columns differ from the first's or are in another order.",
+    ),
+  ] {
+    tab.press_in("Counts", "ctrl+a")
+    tab.paste("Counts", rows(sheet))
+    alert = css("dialog [role=alert]")
+    expect tab.texts(alert) == [said] and is_in_sight(tab, alert)
+    tab.click("Use these counts")
+    expect tab.texts(alert) == [said] and is_in_sight(tab, alert)
+  }
+
+  tab.reload()
+  expect matches(tab) == ["Home 5 actions"] and opponents(tab)[3..] == ["Rovers"]
+}
+
+test "other short rows, and a header that's repeated unchanged, are still read" {
+  set_time_limit(2m)
+  header = "team,type,x,y,end_x,end_y"
+  tab = open_tab("/")
+  paste_counts(tab, rows("{header} ,whistle Rovers,pass,5,50,90,50 {header} Rovers,shot,90,50"))
+  tab.click("Paste counts")
+  tab.click("Fill in from Rovers")
+  expect tab.value("Counts") == rows("from,to,count start,A3,1 A3,H3,1 H3,shot,1 ")
 }
