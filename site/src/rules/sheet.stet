@@ -45,14 +45,13 @@ fn Sheet.refuse(self, mistake: Mistake) -> Preview {
   :refused(Refusal { reason: mistake.explain(), shows_at_once: self is :events(_) or is_misfit })
 }
 
-// A match that the sheet doesn't name is given this name. A refused sheet has no matches at all, so
-// none of it can be added.
-pub fn Preview.arrivals(self, match_name: Str) -> List<Arrival> {
+// The name is blank unless it's for a sheet that names no matches, which has just one. A refused
+// sheet has no matches at all, so none of it can be added.
+pub fn Preview.arrivals(self, name: Str) -> List<Arrival> {
   match self {
-    :counts(seen) => [Arrival { name: match_name, seen }]
-    :events(counted) => counted.matches.map(one => {
-      if one.name.is_empty() { Arrival { ..one, name: match_name } } else { one }
-    })
+    :counts(seen) => [Arrival { name, seen }]
+    :events(counted) if name.is_empty() => counted.matches
+    :events(counted) => counted.matches.map(one => Arrival { ..one, name })
     :refused(_) => []
   }
 }
