@@ -1,5 +1,5 @@
 import test_tabs { css, open_tab, role, wait }
-import ./driver { begin_paste }
+import ./driver { begin_paste, compared, efforts, left_match, paint, paste_counts, text_of }
 import ./rules/fixtures { riverside_events }
 
 with test_tabs
@@ -123,4 +123,18 @@ test "teams with long names, their events and their dialogs fit a phone" {
     expect not tab.overflows_horizontally(css("dialog"))
     tab.click("Cancel")
   }
+}
+
+test "the README's example gives the figures that it shows" {
+  set_time_limit(2m)
+  tab = open_tab("/")
+  paste_counts(tab, left_match, team: "Rovers")
+  tab.click("New plan")
+  paint(tab, "Press", "C1 C1 C1")
+  paint(tab, "Screen", "D1 D1")
+  expect text_of(tab, ".headline") == "40% of the danger prevented"
+  expect text_of(tab, "#outcome dd") == "3.83 → 2.31 | 20.8 → 13.4 | 34.6 → 54.9"
+  expect tab.texts(css("#wins li"))[0] == "C1 26.1 wins"
+  expect text_of(tab, "#route-stops") == "A3 › C1 › F1 › H3? › shot"
+  expect compared(tab) == "25% | 36% | 21% | 40%" and efforts(tab)[3] == "5 of 24"
 }
